@@ -1,0 +1,19 @@
+# Notes
+
+## Open questions
+- **Atoms or weight?** SPEC.md doesn't say, and its table has no atomic masses. Every amount and
+  proportion is by atoms, and the report says so.
+- **Does the added element count among the four?** It's taken not to, so it may be a fifth.
+- **Is a range free of brittle phases if a brittle mixture ties with one that isn't?** It's taken not
+  to be, since the alloy may settle into either. Such ranges are listed apart.
+
+## Rules that must always hold
+1. The phases of a mixture together contain exactly my alloy's amount of each element, and no
+   proportion is negative.
+2. No mixture of my table's phases has a lower energy than the one I'm given, and I'm told that
+   there's no mixture only if there's none.
+3. A phase is called unstable only with a mixture of the same composition and a lower energy.
+4. If mixtures tie exactly, I'm told of them all.
+5. As an element is added, no point where a phase appears or vanishes is missed, and none is made up.
+6. No brittle phase can form in a range that I'm told is free of them.
+7. No number is rounded, unless it's marked with `~` and the exact one is beside it.
