@@ -1,0 +1,105 @@
+// Planes of chemical potential, which show that an answer is right however it was found.
+//
+// If no phase is below a plane, then no mixture is either. So a mixture of phases that are on the
+// plane has the lowest energy. This is the metallurgist's common tangent.
+import big { Integer }
+import ./mixture { Mixture, Part, Phase, atoms_in, energy_in, makes, unit_atoms, value_at }
+
+part proofs/plane
+
+// One atom of an element has the energy `potentials[element] / scale` on the plane. If `scale` is
+// 0, the plane is upright: a wall between compositions, whatever their energy.
+pub data Plane { potentials: List<Integer>, scale: Integer }
+
+// Compares two mixtures of the same alloy, batch for batch.
+pub spec fn has_less_energy(phases: [Phase], mixture: Mixture, other: Mixture) -> Bool {
+  energy_in(phases, mixture.parts) * other.batches.value()
+    < energy_in(phases, other.parts) * mixture.batches.value()
+}
+
+// The mixture makes the alloy, and none that does has less energy.
+pub spec fn is_lowest(phases: [Phase], mixture: Mixture, alloy: [Integer]) -> Bool {
+  makes(phases, mixture, alloy) and every other: Mixture {
+    if makes(phases, other, alloy) { not has_less_energy(phases, other, mixture) }
+  }
+}
+
+pub spec fn is_out_of_reach(phases: [Phase], alloy: [Integer]) -> Bool {
+  every mixture: Mixture { not makes(phases, mixture, alloy) }
+}
+
+spec fn dot_value(weights: [Integer], counts: [Integer]) -> Int {
+  range_list(0, weights.size).sum(at => value_at(weights, at) * value_at(counts, at))
+}
+
+pub fn dot(weights: [Integer], counts: [Integer]) -> Integer {
+  claim result.value() == dot_value(weights, counts)
+
+  var sum = Integer.from_int(0)
+  for at, weight in weights {
+    invariant sum.value() == range_list(0, at).sum(i => value_at(weights, i) * value_at(counts, i))
+
+    sum = sum.add(weight.mul(counts[at]))
+  }
+
+  sum
+}
+
+spec fn height(plane: Plane, phase: Phase) -> Int {
+  plane.scale.value() * phase.energy.value() - dot_value(plane.potentials, phase.atoms)
+}
+
+// Returns how far a unit of the phase is above the plane, times the plane's scale.
+pub fn Plane.height_of(self, phase: Phase) -> Integer {
+  claim result.value() == height(self, phase)
+
+  @scale.mul(phase.energy).sub(dot(@potentials, phase.atoms))
+}
+
+spec fn is_floor(plane: Plane, phases: [Phase]) -> Bool {
+  every phase in phases { height(plane, phase) >= 0 }
+}
+
+fn Plane.has_none_below(self, phases: [Phase]) -> Bool {
+  claim if result { is_floor(self, phases) }
+
+  phases.all(phase => not @height_of(phase).negative)
+}
+
+// Returns true if the plane shows that each of the mixtures is a lowest one for the alloy.
+pub fn Plane.confirms(self, phases: [Phase], mixtures: [Mixture], alloy: [Integer]) -> Bool {
+  claim if result {
+    every mixture in mixtures { is_lowest(phases, mixture, alloy) }
+  }
+
+  if @potentials.size != alloy.size or @scale.negative or @scale.is_zero() { return false }
+  if not @has_none_below(phases) { return false }
+  for at, mixture in mixtures {
+    invariant every done in mixtures[..at] { is_lowest(phases, done, alloy) }
+
+    if not mixture.is_balanced(phases, alloy) { return false }
+    on_plane = mixture.batches.mul(dot(@potentials, alloy))
+    if @scale.mul(mixture.energy(phases)).compare(on_plane) != 0 { return false }
+    prove every other: Mixture {
+      if makes(phases, other, alloy) { not has_less_energy(phases, other, mixture) }
+    } by {
+      none_is_lower(self, phases, mixture, other, alloy)
+    }
+  }
+
+  true
+}
+
+// Returns true if the plane is a wall that has the alloy on one side and no phase on that side.
+pub fn Plane.rules_out(self, phases: [Phase], alloy: [Integer]) -> Bool {
+  claim if result { is_out_of_reach(phases, alloy) }
+
+  if @potentials.size != alloy.size or not @scale.is_zero() { return false }
+  beyond = dot(@potentials, alloy)
+  if beyond.negative or beyond.is_zero() or not @has_none_below(phases) { return false }
+  prove every mixture: Mixture { not makes(phases, mixture, alloy) } by {
+    mixture_is_above(self, phases, mixture, alloy)
+  }
+
+  true
+}
