@@ -1,0 +1,38 @@
+import ./model { lowest_sets, sets_of }
+import ./samples { Sample, atoms_of, binary, phase_of }
+
+fn settled_sets(phases: [Phase], counts: [Int]) -> Text {
+  "{sets_of(settle(phases, atoms_of(counts)).mixtures())}"
+}
+
+test "the proportions follow the lever rule" {
+  [mixture] = settle(binary(-2), atoms_of([4, 1])).mixtures() else panic("there's no tie")
+  expect "{mixture.proportions(binary(-2))}" == "[0.6, 0.4]"
+}
+
+test "a compound forms if it's lower, ties if it's level, and doesn't form if it's higher" {
+  expect settled_sets(binary(-1), [3, 1]) == "[[0, 2]]"
+  expect settled_sets(binary(0), [3, 1]) == "[[0, 1], [0, 2]]"
+  expect settled_sets(binary(0), [1, 1]) == "[[0, 1], [2]]"
+  expect settled_sets(binary(1), [3, 1]) == "[[0, 1]]"
+}
+
+test "a difference too small for a float isn't a tie" {
+  large = 1_000_000_000_000_000_000
+  expect settled_sets([phase_of("a", [1], large + 1), phase_of("b", [1], large)], [1]) == "[[1]]"
+}
+
+test "an alloy that no phases add up to is out of reach" {
+  expect settle(binary(-2)[1..], atoms_of([3, 1])) is :out_of_reach(_)
+  expect settle([], atoms_of([1])) is :out_of_reach(_)
+}
+
+test "finds just the mixtures that trying every set of phases does" (sample: Sample) {
+  (phases, alloy) = (sample.phases(), sample.alloy())
+  expect sets_of(settle(phases, alloy).mixtures()) == lowest_sets(phases, alloy)
+}
+
+test "finds every tie when all the phases are level" (sample: Sample) {
+  phases = sample.phases().map(phase => Phase { ..phase, energy: phase.atoms[0] })
+  expect sets_of(settle(phases, sample.alloy()).mixtures()) == lowest_sets(phases, sample.alloy())
+}
