@@ -1,0 +1,142 @@
+// Reads the user's table of phases from CSV.
+import csv
+import unicode
+import ./fraction { Fraction }
+import ./mixture { Phase, total }
+
+pub data PhaseTable { elements: List<Text>, phases: List<Phase> }
+
+pub data BadTable { line: Int, problem: Text }
+
+// The header has to say which, since either guess would give plausible and wrong answers.
+type EnergyColumn = energy_per_atom | energy_per_formula
+
+// Where each thing is in a row.
+data Columns {
+  name: Size,
+  energy: Size,
+  energy_kind: EnergyColumn,
+  brittle: Size,
+  elements: List<Size>,
+}
+
+data Row { line: Int, cells: List<Text> }
+
+pub fn parse(text: Str) -> PhaseTable {
+  rows = read_rows(text) catch e {
+    fail BadTable { line: e.line, problem: "{e.kind.message()}" }
+  }
+
+  header = rows.first() else fail BadTable { line: 1, problem: "the table is empty" }
+  columns = find_columns(header)
+  if rows.size == 1 { fail header.error("there are no phases under the header") }
+
+  var phases = List<Phase>(), names = Set<Text>()
+  for row in rows[1..] {
+    phase = read_phase(row, header, columns)
+    if not names.add(phase.name) {
+      fail row.error("there's already a phase called {phase.name}")
+    }
+
+    phases.push(phase)
+  }
+
+  PhaseTable { elements: columns.elements.map(at => header.cells[at]), phases }
+}
+
+// Returns a table with just these elements, in this order, and the phases that have no others.
+pub fn PhaseTable.restricted_to(self, elements: [Size]) -> PhaseTable {
+  var phases = List<Phase>()
+  for phase in @phases {
+    atoms = elements.map(element => phase.atoms[element])
+    if total(atoms) == total(phase.atoms) { phases.push(Phase { ..phase, atoms }) }
+  }
+
+  PhaseTable { elements: elements.map(element => @elements[element]), phases }
+}
+
+fn Row.error(self, problem: Str) -> BadTable { BadTable { line: @line, problem } }
+
+fn read_rows(text: Str) -> List<Row> {
+  var reader = csv.reader(text, ','), rows = List<Row>()
+  while reader.next() {
+    cells: List<Text> = reader.row.map(cell => unicode.trim(cell))
+    if cells.any(cell => not cell.is_empty()) { rows.push(Row { line: reader.line, cells }) }
+  }
+
+  rows
+}
+
+fn is_name(text: Str) -> Bool {
+  not text.is_empty() and not text.char_list().any(c => c.is_unsafe_to_print())
+}
+
+fn find_columns(header: Row) -> Columns {
+  if not header.cells.all(cell => is_name(cell)) {
+    fail header.error("every column needs a name, with no control characters")
+  }
+
+  titles = header.cells.map(cell => cell.lower_ascii())
+  for at, title in titles {
+    if titles[..at].has(title) {
+      fail header.error("there are two columns for {header.cells[at]}")
+    }
+  }
+
+  name = titles.find("phase") else fail header.error("there's no column called phase")
+  brittle = titles.find("brittle") else fail header.error("there's no column called brittle")
+  [(energy, energy_kind)] = EnergyColumn.all.filter_map(kind => (try titles.find(kind.name), kind))
+    else fail header.error(
+      "there has to be a column called energy_per_atom or energy_per_formula, but not both"
+    )
+
+  var elements = List<Size>()
+  for at in 0..titles.size {
+    if at != name and at != brittle and at != energy { elements.push(at) }
+  }
+
+  Columns { name, energy, energy_kind, brittle, elements }
+}
+
+fn read_phase(row: Row, header: Row, columns: Columns) -> Phase {
+  if row.cells.size != header.cells.size {
+    fail row.error("expected {header.cells.size} cells, but found {row.cells.size}")
+  }
+
+  name = row.cells[columns.name]
+  if not is_name(name) {
+    fail row.error("the phase needs a name, with no control characters")
+  }
+
+  is_brittle = match row.cells[columns.brittle].lower_ascii() {
+    "yes" => true
+    "no" | "" => false
+    else => fail row.error("brittle has to be yes, no or blank")
+  }
+
+  var amounts = List<Fraction>(), atom_count = fraction.zero
+  for at in columns.elements {
+    amount = read_amount(row.cells[at])
+      else fail row.error("the amount of {header.cells[at]} has to be a number that's 0 or more")
+    atom_count = atom_count.add(amount)
+    amounts.push(amount)
+  }
+
+  if atom_count == fraction.zero { fail row.error("{name} contains no element") }
+
+  given = fraction.parse(row.cells[columns.energy])
+    else fail row.error("the energy has to be a number such as -0.25, 1.5e-3 or -2/3")
+  energy = match columns.energy_kind {
+    :energy_per_atom => given.mul(atom_count)
+    :energy_per_formula => given
+  }
+
+  unit = fraction.clear_denominators([energy] + amounts)
+  Phase { name, energy: unit[0], atoms: unit[1..], is_brittle }
+}
+
+fn read_amount(cell: Str) -> Fraction? {
+  if cell.is_empty() { return fraction.zero }
+  amount = try fraction.parse(cell)
+  if amount.sign() >= 0 { amount } else { none }
+}
