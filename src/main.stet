@@ -11,6 +11,7 @@ import ./report
 data Options {
   table: cli.File,   // CSV with columns phase, energy_per_atom, brittle, and one for each element
   amounts: Amounts,  // the alloy, in parts by atoms, each written as ELEMENT=NUMBER
+  stability: Bool,   // say whether each phase is stable, and if not, what it separates into
 }
 
 type Amounts = List<Text> where it.size > 0
@@ -30,10 +31,11 @@ fn work_out(options: Options) -> Answer {
   table = phase_table.parse(io.read_text(options.table.path()))
   asked = alloy.parse(table, options.amounts)
   mixtures = settle(asked.phases, asked.atoms).mixtures()
-  sections: List<Text> = [
+  var sections: List<Text> = [
     report.heading(asked, table),
     report.lowest_mixtures(asked.phases, mixtures),
   ]
+  if options.stability { sections.push(report.verdicts(asked.phases)) }
   Answer { sections, exit: if mixtures.is_empty() { :out_of_reach } else { :settled } }
 }
 

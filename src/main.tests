@@ -31,6 +31,10 @@ fn printed(text: Str, exit_code: u8 = 0) -> CommandResult {
   CommandResult { exit_code, stdout: "{text}\n" }
 }
 
+fn section(arguments: Str, at: Size) -> Text {
+  run_command(arguments).stdout.trim_end().split_text("\n\n").get(at) else "no such section"
+}
+
 fn refused(message: Str) -> CommandResult {
   CommandResult { exit_code: 2, stderr: "settle: {message}\n" }
 }
@@ -71,6 +75,27 @@ test "exits with 1 if no mixture makes the alloy" with scenarios {
         """,
       1,
     )
+  })
+}
+
+test "shows the mixture that makes a phase unstable or tied" with scenarios {
+  with_tool(() => {
+    expect section("plain A=1 B=1 --stability", 2) == """
+      Each phase, at its own composition:
+        A: stable
+        B: stable
+        A3B: stable
+        AB [brittle]: stable
+        AB2: unstable, 1/6 (~0.1667) per atom above
+            B 1/3 (~33.33%) + AB [brittle] 2/3 (~66.67%)
+      """
+    expect section("tied A=1 B=0 --stability", 2) == """
+      Each phase, at its own composition:
+        A [brittle]: stable
+        AB: stable, but ties exactly with
+            A [brittle] 50% + B 50%
+        B: stable
+      """
   })
 }
 

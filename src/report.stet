@@ -2,6 +2,7 @@
 import ./alloy { Alloy }
 import ./mixture { Mixture, Phase, shares }
 import ./phase_table { PhaseTable }
+import ./stability { judge }
 
 pub fn heading(alloy: Alloy, table: PhaseTable) -> Text {
   var amounts = List<Text>()
@@ -26,6 +27,38 @@ pub fn lowest_mixtures(phases: [Phase], mixtures: [Mixture]) -> Text {
 
   for mixture in mixtures { lines.push("  {with_proportions(phases, mixture)}") }
   lines.join("\n")
+}
+
+pub fn verdicts(phases: [Phase]) -> Text {
+  var lines: List<Text> = ["Each phase, at its own composition:"]
+  for at, phase in phases {
+    match judge(phases, at) {
+      :stable => lines.push("  {label(phase)}: stable")
+      :tied(others) => {
+        lines.push("  {label(phase)}: stable, but ties exactly with")
+        lines.append(mixture_lines(phases, others))
+      }
+      :unstable(lower) => {
+        excess = phase.energy_per_atom().sub(lower[0].energy_per_atom(phases))
+        lines.push("  {label(phase)}: unstable, {excess} per atom above")
+        lines.append(mixture_lines(phases, lower))
+      }
+    }
+  }
+
+  lines.join("\n")
+}
+
+fn mixture_lines(phases: [Phase], tied: [Mixture]) -> List<Text> {
+  alternatives(tied.map(mixture => with_proportions(phases, mixture)))
+}
+
+fn alternatives(choices: [Text]) -> List<Text> {
+  List.filled_by(choices.size, at => if at == 0 {
+    "      {choices[at]}"
+  } else {
+    "   or {choices[at]}"
+  })
 }
 
 fn label(phase: Phase) -> Text {
