@@ -123,3 +123,19 @@ fn Addition.basis_of(self, mixture: Mixture, phases: [Phase]) -> Basis {
 
   basis
 }
+
+// The phases that appear and vanish at a point. A phase is present if any tied mixture has it.
+pub data Change { appearing: List<Size>, vanishing: List<Size> }
+
+pub fn change_at(stages: [Stage], point: Size) -> Change {
+  nearby = stages[max(point - 1, 0)..min(point + 2, stages.size)].map(stage => stage.phases())
+  involved = Set.of(nearby.flat_map(phases => phases.keys())).keys().sorted()
+  Change {
+    appearing: involved.filter(phase => not nearby[0].has(phase)),
+    vanishing: involved.filter(phase => not nearby[nearby.size - 1].has(phase)),
+  }
+}
+
+fn Stage.phases(self) -> Set<Size> {
+  Set.of(@mixtures.flat_map(mixture => mixture.parts.map(part => part.phase)))
+}

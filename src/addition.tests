@@ -21,6 +21,13 @@ test "the one point that can be reached is found" {
   expect outline([phase_of("X", [7, 3], 0)], [1, 0], 1) == "0 [] 0.3 [] 1"
 }
 
+test "a phase that exists at one point both appears and vanishes there" {
+  addition = Addition.of(atoms_of([1, 0]), 1) else panic("there's another element")
+  stages = addition.stages([phase_of("X", [7, 3], 0)])
+  expect change_at(stages, 2) == Change { appearing: [0], vanishing: [0] }
+  expect change_at(stages, each(0, 4)) == Change { appearing: [], vanishing: [] }
+}
+
 test "a range too narrow for any sampling is found" {
   half = 500_000_000_000_000_000
   phases = binary(-2) + [phase_of("X", [half - 1, half + 1], -2 * half)]

@@ -1,16 +1,35 @@
 // The alloy that the user asks about, with the part of the table that it can form.
+import ./addition { Addition }
 import ./fraction { Fraction }
 import ./mixture { Atoms, Phase }
 import ./phase_table { PhaseTable }
 
 const max_elements = 4  // This limit comes from the spec.
 
-pub data Alloy { elements: List<Text>, atoms: Atoms, phases: List<Phase> }
+pub data Alloy { elements: List<Text>, atoms: Atoms, phases: List<Phase>, addition: Addition? }
 
 pub data BadAlloy { problem: Text }
 
-// Reads words such as "Fe=60" and "Ni=40".
-pub fn parse(table: PhaseTable, words: [Text]) -> Alloy {
+// Reads words such as "Fe=60" and "Ni=40", and the name of any element to add.
+pub fn parse(table: PhaseTable, words: [Text], added_name: Text?) -> Alloy {
+  var amounts = parse_amounts(table, words)
+  if added_name is some(name) {
+    _ = amounts.get_or_insert(find_element(table, name), fraction.zero)
+  }
+
+  system = table.restricted_to(amounts.keys())
+  atoms = fraction.clear_denominators(amounts.values())
+  var addition: Addition? = none
+  if added_name is some(name) {
+    addition = Addition.of(atoms, find_element(system, name))
+      else fail BadAlloy { problem: "the alloy is already pure {name}" }
+  }
+
+  Alloy { elements: system.elements, atoms, phases: system.phases, addition }
+}
+
+// Returns the amounts by each element's position in the table.
+fn parse_amounts(table: PhaseTable, words: [Text]) -> Map<Size, Fraction> {
   var amounts = Map<Size, Fraction>()
   for word in words {
     (name, amount) = parse_amount(word) else fail BadAlloy {
@@ -27,12 +46,7 @@ pub fn parse(table: PhaseTable, words: [Text]) -> Alloy {
     fail BadAlloy { problem: "an alloy has 1 to {max_elements} elements, but this has {present}" }
   }
 
-  system = table.restricted_to(amounts.keys())
-  Alloy {
-    elements: system.elements,
-    atoms: fraction.clear_denominators(amounts.values()),
-    phases: system.phases,
-  }
+  amounts
 }
 
 fn parse_amount(word: Str) -> (Str, Fraction)? {

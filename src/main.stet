@@ -11,12 +11,15 @@ import ./report
 data Options {
   table: cli.File,   // CSV with columns phase, energy_per_atom, brittle, and one for each element
   amounts: Amounts,  // the alloy, in parts by atoms, each written as ELEMENT=NUMBER
+  add: Text?,        // follow the alloy as more and more of this element is added
   stability: Bool,   // say whether each phase is stable, and if not, what it separates into
 }
 
 type Amounts = List<Text> where it.size > 0
 
-Options is cli.Cli { table as "TABLE", amounts as "AMOUNT" }
+Options is cli.Cli {
+  table as "TABLE", amounts as "AMOUNT", add as "--add ELEMENT"
+}
 
 table Exit     | code: u8 {
   settled      | 0
@@ -29,12 +32,18 @@ data Answer { sections: List<Text>, exit: Exit }
 
 fn work_out(options: Options) -> Answer {
   table = phase_table.parse(io.read_text(options.table.path()))
-  asked = alloy.parse(table, options.amounts)
+  asked = alloy.parse(table, options.amounts, options.add)
   mixtures = settle(asked.phases, asked.atoms).mixtures()
   var sections: List<Text> = [
     report.heading(asked, table),
     report.lowest_mixtures(asked.phases, mixtures),
   ]
+  if asked.addition is some(addition) {
+    stages = addition.stages(asked.phases)
+    element = asked.elements[addition.element]
+    sections.push(report.stages_of_addition(asked.phases, stages, element))
+  }
+
   if options.stability { sections.push(report.verdicts(asked.phases)) }
   Answer { sections, exit: if mixtures.is_empty() { :out_of_reach } else { :settled } }
 }

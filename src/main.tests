@@ -99,6 +99,73 @@ test "shows the mixture that makes a phase unstable or tied" with scenarios {
   })
 }
 
+test "names the phases that appear and vanish as an element is added" with scenarios {
+  with_tool(() => {
+    expect section("plain A=1 --add B", 2) == """
+      Adding B, while the other elements keep their ratio:
+        At B 0%: start, A3B appears
+            A 100%
+        Then
+            A + A3B
+        At B 25%: A vanishes, AB [brittle] appears
+            A3B 100%
+        Then
+            A3B + AB [brittle]
+        At B 50%: A3B vanishes, B appears
+            AB [brittle] 100%
+        Then
+            B + AB [brittle]
+        At B 100%: AB [brittle] vanishes, end
+            B 100%
+      """
+  })
+}
+
+test "shows the ties along an addition" with scenarios {
+  with_tool(() => {
+    expect section("tied A=1 --add B", 2) == """
+      Adding B, while the other elements keep their ratio:
+        At B 0%: start, AB appears, B appears
+            A [brittle] 100%
+        Then
+            A [brittle] + AB
+         or A [brittle] + B
+        At B 50%: the tied mixtures change
+            A [brittle] 50% + B 50%
+         or AB 100%
+        Then
+            A [brittle] + B
+         or AB + B
+        At B 100%: A [brittle] vanishes, AB vanishes, end
+            B 100%
+      """
+  })
+}
+
+test "shows where an addition leaves the table's reach" with scenarios {
+  with_tool(() => {
+    expect section("plain A=9 C=1 --add C", 2) == """
+      Adding C, while the other elements keep their ratio:
+        At C 10%: start
+            A 80% + AC 20%
+        Then
+            A + AC
+        At C 50%: A vanishes, AC vanishes
+            AC 100%
+        Then
+            no mixture has this composition
+        At C 100%: end
+            no mixture has this composition
+      """
+  })
+}
+
+test "the added element may be a fifth" with scenarios {
+  with_tool(() => {
+    expect section("plain A=1 B=1 C=1 D=1 --add E", 2).starts_with("Adding E")
+  })
+}
+
 test "refuses a bad table or alloy" with scenarios {
   with_tool(() => {
     expect run_command("x A=1") == refused("\"x\": no such file or folder")
@@ -108,6 +175,8 @@ test "refuses a bad table or alloy" with scenarios {
     expect run_command("tied A=0") == refused("an alloy has 1 to 4 elements, but this has 0")
     expect run_command("plain A=1 B=1 C=1 D=1 E=1")
       == refused("an alloy has 1 to 4 elements, but this has 5")
+    expect run_command("tied A=1 --add C") == refused("the table has no element C, only A, B")
+    expect run_command("tied A=1 B=0 --add A") == refused("the alloy is already pure A")
     for word in ["A", "A=", "A=-1", "A=1/0"] {
       expect run_command("tied {word}")
         == refused("expected an element and an amount of 0 or more, such as Fe=60, but got {word}")

@@ -1,4 +1,5 @@
 // Puts the answers into words. Each public function returns one section, with no final newline.
+import ./addition { Stage, change_at }
 import ./alloy { Alloy }
 import ./mixture { Mixture, Phase, shares }
 import ./phase_table { PhaseTable }
@@ -49,11 +50,38 @@ pub fn verdicts(phases: [Phase]) -> Text {
   lines.join("\n")
 }
 
+pub fn stages_of_addition(phases: [Phase], stages: [Stage], element: Str) -> Text {
+  var lines: List<Text> = ["Adding {element}, while the other elements keep their ratio:"]
+  for at, stage in stages {
+    if stage.is_point() {
+      lines.push("  At {element} {stage.from.percent()}: {events(phases, stages, at).join(", ")}")
+      lines.append(mixture_lines(phases, stage.mixtures))
+    } else {
+      lines.push("  Then")
+      lines.append(alternatives(stage.mixtures.map(mixture => names_only(phases, mixture))))
+    }
+  }
+
+  lines.join("\n")
+}
+
+fn events(phases: [Phase], stages: [Stage], point: Size) -> List<Text> {
+  change = change_at(stages, point)
+  var told = List<Text>()
+  if point == 0 { told.push("start") }
+  for phase in change.vanishing { told.push("{label(phases[phase])} vanishes") }
+  for phase in change.appearing { told.push("{label(phases[phase])} appears") }
+  if point == stages.size - 1 { told.push("end") }
+  if told.is_empty() { told.push("the tied mixtures change") }
+  told
+}
+
 fn mixture_lines(phases: [Phase], tied: [Mixture]) -> List<Text> {
   alternatives(tied.map(mixture => with_proportions(phases, mixture)))
 }
 
 fn alternatives(choices: [Text]) -> List<Text> {
+  if choices.is_empty() { return ["      no mixture has this composition"] }
   List.filled_by(choices.size, at => if at == 0 {
     "      {choices[at]}"
   } else {
@@ -63,6 +91,10 @@ fn alternatives(choices: [Text]) -> List<Text> {
 
 fn label(phase: Phase) -> Text {
   if phase.is_brittle { "{phase.name} [brittle]" } else { phase.name }
+}
+
+fn names_only(phases: [Phase], mixture: Mixture) -> Text {
+  mixture.parts.map(part => label(phases[part.phase])).join(" + ")
 }
 
 fn with_proportions(phases: [Phase], mixture: Mixture) -> Text {
