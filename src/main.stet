@@ -42,6 +42,7 @@ fn work_out(options: Options) -> Answer {
     stages = addition.stages(asked.phases)
     element = asked.elements[addition.element]
     sections.push(report.stages_of_addition(asked.phases, stages, element))
+    sections.push(report.free_ranges(asked.phases, stages, element))
   }
 
   if options.stability { sections.push(report.verdicts(asked.phases)) }

@@ -160,6 +160,24 @@ test "shows where an addition leaves the table's reach" with scenarios {
   })
 }
 
+test "lists the ranges that are free of brittle phases" with scenarios {
+  with_tool(() => {
+    expect section("plain A=1 --add B", 3) == """
+      Free of brittle phases:
+        0% <= B <= 25%
+        B = 100% exactly
+      """
+    expect section("tied A=1 B=9 --add A", 3) == """
+      Free of brittle phases:
+        nowhere
+      Uncertain, since a brittle mixture ties with one that isn't:
+        10% <= A <= 50%
+      """
+    expect section("tied A=1 --add B", 3).ends_with("\n  50% <= B < 100%")
+    expect section("tied B=1 --add A", 3).ends_with("\n  0% < A <= 50%")
+  })
+}
+
 test "the added element may be a fifth" with scenarios {
   with_tool(() => {
     expect section("plain A=1 B=1 C=1 D=1 --add E", 2).starts_with("Adding E")

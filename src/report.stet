@@ -1,6 +1,7 @@
 // Puts the answers into words. Each public function returns one section, with no final newline.
 import ./addition { Stage, change_at }
 import ./alloy { Alloy }
+import ./brittleness { Run, free_runs, tied_runs }
 import ./mixture { Mixture, Phase, shares }
 import ./phase_table { PhaseTable }
 import ./stability { judge }
@@ -74,6 +75,32 @@ fn events(phases: [Phase], stages: [Stage], point: Size) -> List<Text> {
   if point == stages.size - 1 { told.push("end") }
   if told.is_empty() { told.push("the tied mixtures change") }
   told
+}
+
+pub fn free_ranges(phases: [Phase], stages: [Stage], element: Str) -> Text {
+  var lines: List<Text> = ["Free of brittle phases:"]
+  free = free_runs(phases, stages)
+  if free.is_empty() { lines.push("  nowhere") }
+  for run in free { lines.push("  {range(stages, run, element)}") }
+
+  tied = tied_runs(phases, stages)
+  if not tied.is_empty() {
+    lines.push("Uncertain, since a brittle mixture ties with one that isn't:")
+  }
+
+  for run in tied { lines.push("  {range(stages, run, element)}") }
+  lines.join("\n")
+}
+
+fn range(stages: [Stage], run: Run, element: Str) -> Text {
+  first = stages[run.first]
+  last = stages[run.last]
+  if first.from == last.to { return "{element} = {first.from.percent()} exactly" }
+  "{first.from.percent()} {bound_sign(first)} {element} {bound_sign(last)} {last.to.percent()}"
+}
+
+fn bound_sign(outermost: Stage) -> Str {
+  if outermost.is_point() { "<=" } else { "<" }
 }
 
 fn mixture_lines(phases: [Phase], tied: [Mixture]) -> List<Text> {
