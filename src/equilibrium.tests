@@ -1,3 +1,5 @@
+import ./fraction
+import ./mixture { shares }
 import ./model { lowest_sets, sets_of }
 import ./samples { Sample, atoms_of, binary, phase_of }
 
@@ -35,4 +37,22 @@ test "finds just the mixtures that trying every set of phases does" (sample: Sam
 test "finds every tie when all the phases are level" (sample: Sample) {
   phases = sample.phases().map(phase => Phase { ..phase, energy: phase.atoms[0] })
   expect sets_of(settle(phases, sample.alloy()).mixtures()) == lowest_sets(phases, sample.alloy())
+}
+
+test "the proportions that are reported add up to the alloy and its energy" (sample: Sample) {
+  (phases, alloy) = (sample.phases(), sample.alloy())
+  for lowest in settle(phases, alloy).mixtures() {
+    var contents = alloy.map(_ => fraction.zero), energy = fraction.zero
+    for at, proportion in lowest.proportions(phases) {
+      expect proportion.sign() > 0
+      phase = phases[lowest.parts[at].phase]
+      energy = energy.add(proportion.mul(phase.energy_per_atom()))
+      for element, share in shares(phase.atoms) {
+        contents[element] = contents[element].add(proportion.mul(share))
+      }
+    }
+
+    expect contents == shares(alloy)
+    expect energy == lowest.energy_per_atom(phases)
+  }
 }

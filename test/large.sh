@@ -1,0 +1,41 @@
+#!/bin/sh
+# Runs the built program on large tables whose answers are known.
+set -eu
+
+expect_count() {
+  count=$(grep -c -- "$2" out)
+  [ "$count" = "$1" ] || { echo "expected $1 lines with '$2', but got $count"; exit 1; }
+}
+
+# The energies form a bowl, so every phase is stable, and an addition passes through each in turn.
+awk 'BEGIN {
+  print "phase,energy_per_atom,brittle,A,B"
+  for (b = 0; b <= 500; b++) print "P" b "," b * b "e-40," (b == 100 ? "yes" : "no") "," 500 - b "," b
+}' > line.csv
+"$PROGRAM" line.csv A=1 --add B > out
+expect_count 501 '^  At B '
+printf '%s\n' 'Free of brittle phases:' '  0% <= B <= 19.8%' '  20.2% <= B <= 100%' > expected
+tail -n 3 out | diff expected -
+
+# The same with four elements in steps of 5%, and one phase that's barely too high.
+awk 'BEGIN {
+  print "phase,energy_per_atom,brittle,A,B,C,D"
+  for (a = 0; a <= 20; a++) for (b = 0; a + b <= 20; b++) for (c = 0; a + b + c <= 20; c++) {
+    d = 20 - a - b - c
+    print "P" a "_" b "_" c "," a * a + b * b + c * c + d * d ",no," a "," b "," c "," d
+  }
+  print "high,100.000000000000000000000000000001,yes,1,1,1,1"
+}' > grid.csv
+"$PROGRAM" grid.csv A=1 B=1 C=1 --add D --stability > out
+expect_count 1771 ': stable$'
+expect_count 1 'unstable, 0.000000000000000000000000000001 per atom above'
+expect_count 1 '^  0% <= D <= 100%$'
+
+# With equal energies, any of the 50 phases on one side pairs with any of the 50 on the other.
+awk 'BEGIN {
+  print "phase,energy_per_atom,brittle,A,B"
+  for (b = 0; b <= 100; b++) print "P" b ",-1/3,no," 100 - b "," b
+}' > level.csv
+"$PROGRAM" level.csv A=1 B=1 > out
+expect_count 2500 ' + '
+expect_count 1 '^  P50 100%$'
