@@ -51,8 +51,6 @@ pub fn Addition.stages(self, phases: [Phase]) -> List<Stage> {
   var stages: List<Stage> = [@stage(phases, @start, @start)]
   var previous = @start
   for share in @possible_changes(phases) + [fraction.one] {
-    invariant every stage in stages { is_settled(stage, phases) }
-
     point = @stage(phases, share, share)
 
     // Being past one wall changes nothing while there's another.

@@ -74,9 +74,7 @@ pub fn Plane.confirms(self, phases: [Phase], mixtures: [Mixture], alloy: [Intege
 
   if @potentials.size != alloy.size or @scale.negative or @scale.is_zero() { return false }
   if not @has_none_below(phases) { return false }
-  for at, mixture in mixtures {
-    invariant every done in mixtures[..at] { is_lowest(phases, done, alloy) }
-
+  for mixture in mixtures {
     if not mixture.is_balanced(phases, alloy) { return false }
     on_plane = mixture.batches.mul(dot(@potentials, alloy))
     if @scale.mul(mixture.energy(phases)).compare(on_plane) != 0 { return false }

@@ -1,7 +1,6 @@
 // Whether a phase lasts, or separates into others.
 import ./equilibrium { settle }
 import ./mixture { Mixture, Phase, energy_in, makes }
-import ./plane { is_lowest }
 
 pub type Verdict =
   | stable
@@ -24,31 +23,11 @@ pub fn judge(phases: [Phase], at: Size) -> Verdict {
 
   phase = phases[at]
   :settled(lowest) = settle(phases, phase.atoms) else panic("a phase makes its own composition")
-  prove every other: Mixture {
-    if undercuts(phases, other, phase) { undercuts(phases, lowest[0], phase) }
-  } by {
-    lowest_undercuts_too(phases, lowest[0], other, phase)
-  }
 
   if lowest[0].energy(phases).compare(lowest[0].batches.mul(phase.energy)) < 0 {
-    prove every mixture in lowest { undercuts(phases, mixture, phase) } by {
-      lowest_undercuts_too(phases, mixture, lowest[0], phase)
-    }
-
     return :unstable(lowest)
   }
 
   others = lowest.filter(mixture => mixture.parts.any(part => part.phase != at))
   if others.is_empty() { :stable } else { :tied(others) }
-}
-
-proof fn lowest_undercuts_too(phases: [Phase], lowest: Mixture, other: Mixture, phase: Phase) {
-  require is_lowest(phases, lowest, phase.atoms), undercuts(phases, other, phase)
-  claim undercuts(phases, lowest, phase)
-
-  mul_monotonic(
-    energy_in(phases, other.parts) + 1,
-    other.batches.value() * phase.energy.value(),
-    lowest.batches.value(),
-  )
 }

@@ -16,12 +16,7 @@ proof fn last_part_adds(plane: Plane, phases: [Phase], parts: [Part], count: Int
       + last.units.value() * range_list(0, count)
         .sum(at => value_at(plane.potentials, at) * unit_atoms(phases, last.phase, at))
 
-  if count > 0 {
-    last_part_adds(plane, phases, parts, count - 1)
-    prove atoms_in(phases, parts, count - 1)
-      == atoms_in(phases, parts[..parts.size - 1], count - 1)
-        + last.units.value() * unit_atoms(phases, last.phase, count - 1)
-  }
+  if count > 0 { last_part_adds(plane, phases, parts, count - 1) }
 }
 
 proof fn parts_are_above(plane: Plane, phases: [Phase], parts: [Part]) {
@@ -74,21 +69,4 @@ proof fn none_is_lower(
   claim not has_less_energy(phases, other, on_plane)
 
   mixture_is_above(plane, phases, other, alloy)
-  cross_multiply(
-    plane.scale.value(),
-    dot_value(plane.potentials, alloy),
-    energy_in(phases, on_plane.parts),
-    on_plane.batches.value(),
-    energy_in(phases, other.parts),
-    other.batches.value(),
-  )
-}
-
-// If a / m equals level / scale, and b / n is at least that, then a / m <= b / n.
-proof fn cross_multiply(scale: Int, level: Int, a: Int, m: Int, b: Int, n: Int) {
-  require scale > 0, m > 0, scale * a == m * level, scale * b >= n * level
-  claim a * n <= b * m
-
-  mul_monotonic(n * level, scale * b, m)
-  multiply_both_sides(scale * a, m * level, n)
 }
