@@ -17,3 +17,15 @@
 5. As an element is added, no point where a phase appears or vanishes is missed, and none is made up.
 6. No brittle phase can form in a range that I'm told is free of them.
 7. No number is rounded, unless it's marked with `~` and the exact one is beside it.
+
+## Other rules
+- In a tie, a phase appears when the first tied mixture has it, and vanishes when the last loses it.
+  A point where only the choice of mixtures changes is reported too.
+- A phase that ties with other mixtures is called stable, and they're listed.
+- Pure elements aren't assumed. A composition that the table can't make is reported as that, and
+  isn't called free of brittle phases. An addition is followed even if it starts from one.
+- The table may have any number of elements. One that's given as `Ti=0` doesn't count among the
+  alloy's four, but brings its phases into `--stability`.
+- The added element may be in the alloy already, but can't be all of it.
+- Phase names have to differ. Elements are spelled as in the header, with the same capitals.
+- A number can have at most 5,000 digits, and a power of ten of at most 5,000 either way.
