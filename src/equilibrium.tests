@@ -1,3 +1,4 @@
+import ./drawn { Question }
 import ./fraction
 import ./mixture { shares }
 import ./model { lowest_sets, sets_of }
@@ -37,6 +38,13 @@ test "finds just the mixtures that trying every set of phases does" (sample: Sam
 test "finds every tie when all the phases are level" (sample: Sample) {
   phases = sample.phases().map(phase => Phase { ..phase, energy: phase.atoms[0] })
   expect sets_of(settle(phases, sample.alloy()).mixtures()) == lowest_sets(phases, sample.alloy())
+}
+
+test "finds every tie in a larger table" (seed: u64) {
+  set_time_limit(120s)
+  question = Question.drawn(seed)
+  (phases, alloy) = (question.phases, atoms_of(question.counts()))
+  expect sets_of(settle(phases, alloy).mixtures()) == lowest_sets(phases, alloy)
 }
 
 test "the proportions that are reported add up to the alloy and its energy" (sample: Sample) {

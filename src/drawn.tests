@@ -1,0 +1,137 @@
+// Draws larger tables than samples.tests does, with a question about each, and writes them out as a
+// user would. They come from a seed, since generated lists lean toward being short.
+import random { Rng }
+import ./mixture { Phase }
+import ./samples { phase_of }
+
+pub const element_names: List<Text> = ["Fe", "Ni", "Cr", "Ti", "Mo", "Be"]
+
+pub data Question {
+  element_count: Size,
+  phases: List<Phase>,
+  amounts: List<(Size, Int)>,  // each element and its amount, in the order that they're given
+  added: Size?,
+}
+
+pub fn Question.drawn(seed: u64) -> Question {
+  var rng = random.new(seed)
+  element_count = rng.between(2, element_names.size)
+  var order = List<Size>.filled_by(element_count, element => element)
+  rng.shuffle(edit order)
+
+  // The alloy has the first few. The next may be given as 0, and may be the one that's added.
+  present = rng.between(1, min(element_count - 1, 4))
+  var amounts = order[..present].map(element => (element, rng.between(1, 9)))
+  extra = order[present]
+  if rng.chance(0.4) {
+    amounts.insert(rng.below(present + 1), (extra, if present < 4 { rng.below(4) } else { 0 }))
+  }
+
+  added = if present > 1 and rng.chance(0.3) { order[0] } else { extra }
+  phases = draw_phases(edit rng, order[..present + 1], element_count)
+  Question { element_count, phases, amounts, added }
+}
+
+// Returns how many atoms the alloy has of each of the table's elements.
+pub fn Question.counts(self) -> List<Int> {
+  var counts = List.filled(@element_count, 0)
+  for (element, amount) in @amounts { counts[element] = amount }
+  counts
+}
+
+// The energies lie on a bowl of a few flat faces, so that phases often tie, or else just off it.
+fn draw_phases(edit rng: Rng, usual_elements: [Size], element_count: Size) -> List<Phase> {
+  faces =
+    List.filled_by(rng.between(1, 4), _ => List.filled_by(element_count, _ => rng.between(-3, 3)))
+  roughness = 0.3 * F64(rng.below(4))
+  var phases = List<Phase>()
+  for at, counts in draw_compositions(edit rng, usual_elements, element_count) {
+    var energy = faces.map(face => weighed(counts, face)).max() else panic("there's a face")
+    if rng.chance(roughness) { energy += rng.between(-4, 4) }
+    phases.push(phase_of("P{at}", counts, energy, rng.chance(0.25)))
+  }
+
+  phases
+}
+
+fn weighed(counts: [Int], weights: [Int]) -> Int {
+  List.filled_by(counts.size, element => counts[element] * weights[element]).sum()
+}
+
+fn draw_compositions(
+  edit rng: Rng,
+  usual_elements: [Size],
+  element_count: Size,
+) -> List<List<Int>> {
+  var compositions = List<List<Int>>()
+  has_gaps = rng.chance(0.3)
+  for element in usual_elements {
+    if has_gaps and rng.chance(0.5) { continue }
+    compositions.push(List.filled_by(element_count, at => if at == element { 1 } else { 0 }))
+  }
+
+  // The model tries every set of phases, so it can take more rows if there are fewer elements.
+  largest = rng.choice([1, 3, 9]) else panic("there's a choice")
+  for _ in 0..rng.between(2, 28 - 4 * usual_elements.size) {
+    var counts = List.filled(element_count, 0)
+    for element in rng.sample(usual_elements, rng.between(1, usual_elements.size)) {
+      counts[element] = rng.between(1, largest)
+    }
+
+    if rng.chance(0.1) { counts[rng.below(element_count)] += 1 }
+    compositions.push(counts)
+  }
+
+  rng.shuffle(edit compositions)
+  compositions
+}
+
+// Writes the table as CSV. The seed chooses where the columns go, and how each number is spelled.
+pub fn Question.table_text(self, seed: u64) -> Text {
+  var rng = random.new(seed)
+  is_per_atom = rng.chance(0.5)
+  places = List.filled_by(3, added => rng.below(@element_count + added + 1))
+  energy_title = if is_per_atom { "energy_per_atom" } else { "energy_per_formula" }
+  var lines = List<Text>()
+  lines.push(row(element_names[..@element_count], ["phase", energy_title, "brittle"], places))
+  for phase in @phases {
+    counts = phase.atoms.map(count => count.to_int() else panic("the counts are small"))
+    energy = phase.energy.to_int() else panic("the energies are small")
+    divisor = rng.between(1, 5)
+    amounts = counts.map(count => {
+      if count == 0 and rng.chance(0.8) { "" } else { spelled(count, divisor, edit rng) }
+    })
+
+    energy_text = spelled(energy, if is_per_atom { counts.sum() } else { divisor }, edit rng)
+    brittle = if phase.is_brittle { "yes" } else if rng.chance(0.5) { "no" } else { "" }
+    lines.push(row(amounts, [phase.name, energy_text, brittle], places))
+  }
+
+  lines.join("\n")
+}
+
+fn row(amounts: [Text], other_cells: [Text], places: [Int]) -> Text {
+  var cells = copy amounts
+  for at, cell in other_cells { cells.insert(places[at], cell) }
+  cells.join(",")
+}
+
+// Writes the arguments that come after the table's name.
+pub fn Question.arguments(self, seed: u64) -> Text {
+  var rng = random.new(seed)
+  divisor = rng.between(1, 5)
+  var words: List<Text> = @amounts.map(
+    ((element, amount)) => "{element_names[element]}={spelled(amount, divisor, edit rng)}"
+  )
+  if @added is some(element) { words.push("--add {element_names[element]}") }
+  words.join(" ")
+}
+
+fn spelled(top: Int, bottom: Int, edit rng: Rng) -> Text {
+  if 100 % bottom != 0 or rng.chance(0.3) { return "{top}/{bottom}" }
+  if bottom == 1 { return "{top}" }
+  hundredths = top.abs() * 100 / bottom
+  sign = if top < 0 { "-" } else { "" }
+  if rng.chance(0.3) { return "{sign}{hundredths}e-2" }
+  "{sign}{hundredths / 100}.{(hundredths % 100).zero_pad(2)}"
+}
