@@ -1,5 +1,7 @@
 // These tests run the real main on a simulated machine.
-import server/scenarios { CommandResult, run_command, start_command }
+import server/scenarios { CommandResult, run_command, start_command, write_file }
+import ./drawn { Question }
+import ./model_report { expected_report }
 
 const plain_table = """
   phase,energy_per_atom,brittle,A,B,C,D,E
@@ -211,4 +213,19 @@ test "a reader that goes away ends the tool with 141" with scenarios {
     process.close_output()
     expect process.wait_for_exit(1m) == 141
   })
+}
+
+fn expect_model_report(question: Question, spelling: u64, with_stability: Bool) {
+  expected = expected_report(question, with_stability)
+  option = if with_stability { " --stability" } else { "" }
+  with_tool(() => {
+    write_file("drawn", question.table_text(spelling))
+    expect run_command("drawn {question.arguments(spelling)}{option}")
+      == printed(expected.text, expected.exit_code)
+  })
+}
+
+test "prints the model's mixtures and verdicts" (seed: u64, spelling: u64) with scenarios {
+  set_time_limit(120s)
+  expect_model_report(Question { ..Question.drawn(seed), added: none }, spelling, true)
 }
