@@ -1,6 +1,6 @@
 // These tests run the real main on a simulated machine.
 import server/scenarios { CommandResult, run_command, start_command, write_file }
-import ./drawn { Question }
+import ./drawn { Question, element_names }
 import ./model_report { expected_report }
 
 const plain_table = """
@@ -228,4 +228,28 @@ fn expect_model_report(question: Question, spelling: u64, with_stability: Bool) 
 test "prints the model's mixtures and verdicts" (seed: u64, spelling: u64) with scenarios {
   set_time_limit(120s)
   expect_model_report(Question { ..Question.drawn(seed), added: none }, spelling, true)
+}
+
+test "prints the model's points and ranges" (seed: u64, spelling: u64) with scenarios {
+  set_time_limit(120s)
+  expect_model_report(Question.drawn(seed), spelling, false)
+}
+
+test "the drawn questions reach every kind of line, with both options" with scenarios {
+  set_time_limit(120s)
+  var reports = ""
+  for seed in u64(0)..40 {
+    question = Question.drawn(seed)
+    expect_model_report(question, seed, true)
+    reports += expected_report(question, true).text
+  }
+
+  for name in element_names { reports = reports.replace(name, "X") }
+  for words in [
+    "Left out", "No mixture of", "tie exactly", "unstable", "but ties", "[brittle] appears",
+    "[brittle] vanishes", "mixtures change", "no mixture has", "nowhere", "Uncertain", ") exactly",
+    " < X <= ", " <= X < ", " < X < ", " <= X <= ",
+  ] {
+    expect reports.contains(words)
+  }
 }

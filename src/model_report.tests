@@ -2,7 +2,7 @@
 // whole table, with the elements in the table's order.
 import ./drawn { Question, element_names }
 import ./mixture { Phase }
-import ./model { Way, lowest_ways, small }
+import ./model { Way, closest_way, lowest_of, lowest_ways, sets_for, small }
 import ./samples { atoms_of }
 
 data Ratio { top: i128, bottom: i128 }
@@ -12,6 +12,8 @@ fn Ratio.new(top: i128, bottom: i128) -> Ratio {
   while rest != 0 { (common, rest) = (rest, common % rest) }
   Ratio { top: top / common * bottom.sign(), bottom: bottom.abs() / common }
 }
+
+fn Ratio.is_below(self, other: Ratio) -> Bool { @top * other.bottom < other.top * @bottom }
 
 // Writes the decimal by long division, if that ends.
 fn Ratio.exact_digits(self) -> Text? {
@@ -131,11 +133,155 @@ fn verdicts(question: Question) -> Text {
   text
 }
 
+// A set of phases, fitted to the alloy without the added element, and to as many atoms of that
+// alone.
+data Ends { with_none: Way, with_all: Way }
+
+fn blended(with_none: i128, with_all: i128, share: Ratio) -> i128 {
+  with_none * (share.bottom - share.top) + with_all * share.top
+}
+
+fn Ends.way_at(self, share: Ratio) -> Way {
+  var way = copy @with_none
+  for at, edit units in way.units { units = blended(units, @with_all.units[at], share) }
+  for at, edit count in way.missing { count = blended(count, @with_all.missing[at], share) }
+  way.energy = blended(way.energy, @with_all.energy, share)
+  way
+}
+
+// Returns each share at which this set starts or stops making the alloy.
+fn Ends.limits(self) -> List<Ratio> {
+  var limits = List<Ratio>()
+  last_values = @with_all.units + @with_all.missing
+  for at, first in @with_none.units + @with_none.missing {
+    if first == last_values[at] { continue }
+    share = Ratio(first, first - last_values[at])
+    way = @way_at(share)
+    if way.units.all(units => units >= 0) and way.missing.all(count => count == 0) {
+      limits.push(share)
+    }
+  }
+
+  limits
+}
+
+// A point if `from == to`, and otherwise the range between them.
+data Piece { from: Ratio, to: Ratio, ways: List<Way> }
+
+fn Piece.sets(self) -> List<List<Int>> { @ways.map(way => way.phases) }
+fn Piece.has(self, phase: Int) -> Bool { @ways.any(way => way.phases.has(phase)) }
+
+fn piece(all_ends: [Ends], from: Ratio, to: Ratio) -> Piece {
+  inside = Ratio(from.top + to.top, from.bottom + to.bottom)
+  Piece { from, to, ways: lowest_of(all_ends.map(ends => ends.way_at(inside))) }
+}
+
+// Tries every share at which any set starts or stops making the alloy, and keeps those at which the
+// lowest sets change. The lowest energy is convex, so one set can't overtake another anywhere else.
+fn pieces_of(question: Question, element: Size) -> List<Piece> {
+  (phases, counts) = (question.phases, question.counts())
+  var host = copy counts, pure = counts.map(_ => 0), both = copy counts
+  host[element] = 0
+  pure[element] = host.sum()
+  both[element] = 1
+  all_ends = sets_for(phases, atoms_of(both)).filter_map(set => Ends {
+    with_none: try closest_way(set, phases, atoms_of(host)),
+    with_all: try closest_way(set, phases, atoms_of(pure)),
+  })
+
+  (start, end) = (Ratio(counts[element], counts.sum()), Ratio(1, 1))
+  var shares = all_ends.flat_map(ends => ends.limits())
+  shares.retain(share => start.is_below(share) and share.is_below(end))
+  shares.sort_with((a, b) => a.is_below(b))
+  shares.dedup()
+
+  var pieces: List<Piece> = [piece(all_ends, start, start)]
+  for share in shares + [end] {
+    point = pieces[pieces.size - 1]
+    var range = piece(all_ends, point.to, share)
+    if pieces.size > 1 and point.sets() == range.sets() == pieces[pieces.size - 2].sets() {
+      range.from = pieces[pieces.size - 2].from
+      pieces.truncate(pieces.size - 2)
+    }
+
+    pieces += [range, piece(all_ends, share, share)]
+  }
+
+  pieces
+}
+
+fn events(pieces: [Piece], at: Int, phases: [Phase]) -> Text {
+  here = pieces[at]
+  (before, after) = (pieces.get(at - 1) else here, pieces.get(at + 1) else here)
+  var vanishing = List<Text>(), appearing = List<Text>()
+  for phase in 0..phases.size {
+    (was, is_now, will_be) = (before.has(phase), here.has(phase), after.has(phase))
+    if (was or is_now) and not will_be { vanishing.push("{label(phases[phase])} vanishes") }
+    if (is_now or will_be) and not was { appearing.push("{label(phases[phase])} appears") }
+  }
+
+  var told = vanishing + appearing
+  if at == 0 { told.insert(0, "start") }
+  if at == pieces.size - 1 { told.push("end") }
+  if told.is_empty() { "the tied mixtures change" } else { told.join(", ") }
+}
+
+fn course(pieces: [Piece], phases: [Phase], element: Str) -> Text {
+  var text = "Adding {element}, while the other elements keep their ratio:"
+  for at, each in pieces {
+    if each.from == each.to {
+      text += "\n  At {element} {each.from.percent()}: {events(pieces, at, phases)}"
+      text += "\n{choices(each.ways.map(way => proportions(way, phases)))}"
+    } else {
+      names = each.sets().map(set => set.map(phase => label(phases[phase])).join(" + "))
+      text += "\n  Then\n{choices(names)}"
+    }
+  }
+
+  text
+}
+
+// Writes a line for each unbroken run of the pieces that are wanted.
+fn spans(pieces: [Piece], element: Str, is_wanted: fn(Piece) -> Bool) -> Text {
+  var text = ""
+  for run in pieces.chunks_by(each => is_wanted(each)) {
+    (first, last) = (run[0], run[run.size - 1])
+    if not is_wanted(first) { continue }
+    low = "{first.from.percent()} {if first.from == first.to { "<=" } else { "<" }}"
+    high = "{if last.from == last.to { "<=" } else { "<" }} {last.to.percent()}"
+    text += if first.from == last.to {
+      "\n  {element} = {last.to.percent()} exactly"
+    } else {
+      "\n  {low} {element} {high}"
+    }
+  }
+
+  text
+}
+
+fn Piece.brittle_count(self, phases: [Phase]) -> Int {
+  @ways.count(way => way.phases.any(phase => phases[phase].is_brittle))
+}
+
+fn free_ranges(pieces: [Piece], phases: [Phase], element: Str) -> Text {
+  free = spans(pieces, element, each => 0 == each.brittle_count(phases) < each.ways.size)
+  uncertain = spans(pieces, element, each => 0 < each.brittle_count(phases) < each.ways.size)
+  text = "Free of brittle phases:" + if free.is_empty() { "\n  nowhere" } else { free }
+  if uncertain.is_empty() { return text }
+  "{text}\nUncertain, since a brittle mixture ties with one that isn't:{uncertain}"
+}
+
 pub data Report { text: Text, exit_code: u8 }
 
 pub fn expected_report(question: Question, with_stability: Bool) -> Report {
   ways = lowest_ways(question.phases, atoms_of(question.counts()))
   var sections: List<Text> = [heading(question), lowest(ways, question.phases)]
+  if question.added is some(element) {
+    pieces = pieces_of(question, element)
+    sections.push(course(pieces, question.phases, element_names[element]))
+    sections.push(free_ranges(pieces, question.phases, element_names[element]))
+  }
+
   if with_stability { sections.push(verdicts(question)) }
   Report { text: sections.join("\n\n"), exit_code: if ways.is_empty() { 1 } else { 0 } }
 }
