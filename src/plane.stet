@@ -4,6 +4,7 @@
 // plane has the lowest energy. This is the metallurgist's common tangent.
 import big { Integer }
 import ./mixture { Mixture, Part, Phase, atoms_in, energy_in, makes, unit_atoms, value_at }
+import ./recipe { Recipe, contents, energies, item, nothing_makes, recipe_of, values, weigh }
 
 part proofs/plane
 
@@ -28,7 +29,7 @@ pub spec fn is_out_of_reach(phases: [Phase], alloy: [Integer]) -> Bool {
   every mixture: Mixture { not makes(phases, mixture, alloy) }
 }
 
-spec fn dot_value(weights: [Integer], counts: [Integer]) -> Int {
+pub spec fn dot_value(weights: [Integer], counts: [Integer]) -> Int {
   range_list(0, weights.size).sum(at => value_at(weights, at) * value_at(counts, at))
 }
 
@@ -45,7 +46,7 @@ pub fn dot(weights: [Integer], counts: [Integer]) -> Integer {
   sum
 }
 
-spec fn height(plane: Plane, phase: Phase) -> Int {
+pub spec fn height(plane: Plane, phase: Phase) -> Int {
   plane.scale.value() * phase.energy.value() - dot_value(plane.potentials, phase.atoms)
 }
 
@@ -66,10 +67,25 @@ fn Plane.has_none_below(self, phases: [Phase]) -> Bool {
   phases.all(phase => not @height_of(phase).negative)
 }
 
+// The recipe is a lowest one, and no lowest one has a phase that's off the plane.
+pub spec fn touches(plane: Plane, phases: [Phase], recipe: Recipe, alloy: [Int]) -> Bool {
+  recipe.is_lowest(phases, alloy) and every other: Recipe {
+    if other.is_lowest(phases, alloy) {
+      every at, phase in phases { not other.has(at) or height(plane, phase) == 0 }
+    }
+  }
+}
+
 // Returns true if the plane shows that each of the mixtures is a lowest one for the alloy.
 pub fn Plane.confirms(self, phases: [Phase], mixtures: [Mixture], alloy: [Integer]) -> Bool {
   claim if result {
     every mixture in mixtures { is_lowest(phases, mixture, alloy) }
+  }
+
+  claim if result {
+    every mixture in mixtures {
+      touches(self, phases, recipe_of(phases, mixture), values(alloy))
+    }
   }
 
   if @potentials.size != alloy.size or @scale.negative or @scale.is_zero() { return false }
@@ -83,6 +99,8 @@ pub fn Plane.confirms(self, phases: [Phase], mixtures: [Mixture], alloy: [Intege
     } by {
       none_is_lower(self, phases, mixture, other, alloy)
     }
+
+    proof mixture_touches(self, phases, mixture, alloy)
   }
 
   true
@@ -90,7 +108,9 @@ pub fn Plane.confirms(self, phases: [Phase], mixtures: [Mixture], alloy: [Intege
 
 // Returns true if the plane is a wall that has the alloy on one side and no phase on that side.
 pub fn Plane.rules_out(self, phases: [Phase], alloy: [Integer]) -> Bool {
-  claim if result { is_out_of_reach(phases, alloy) }
+  claim if result {
+    is_out_of_reach(phases, alloy) and nothing_makes(phases, values(alloy))
+  }
 
   if @potentials.size != alloy.size or not @scale.is_zero() { return false }
   beyond = dot(@potentials, alloy)
@@ -98,6 +118,9 @@ pub fn Plane.rules_out(self, phases: [Phase], alloy: [Integer]) -> Bool {
   prove every mixture: Mixture { not makes(phases, mixture, alloy) } by {
     mixture_is_above(self, phases, mixture, alloy)
   }
+
+  proof dot_is_weight(@potentials, alloy)
+  proof nothing_is_beyond(self, phases, values(alloy))
 
   true
 }

@@ -70,3 +70,146 @@ proof fn none_is_lower(
 
   mixture_is_above(plane, phases, other, alloy)
 }
+
+pub proof fn dot_is_weight(weights: [Integer], counts: [Integer]) {
+  require weights.size == counts.size
+  claim dot_value(weights, counts) == weigh(values(counts), values(weights))
+
+  unfold weigh(values(counts), values(weights))
+}
+
+pub spec fn products(phases: [Phase], weights: [Integer]) -> [Int] {
+  phases.map(phase => dot_value(weights, phase.atoms))
+}
+
+// Weighing a recipe's atoms gives the same total phase by phase as element by element.
+pub proof fn products_add_up(phases: [Phase], weights: [Integer], made: Recipe, alloy: [Int]) {
+  require made.adds_up(phases, alloy), weights.size == alloy.size
+  claim weigh(made.units, products(phases, weights)) == made.batches * weigh(alloy, values(weights))
+
+  prove every at in 0..phases.size {
+    item(made.units, at) * item(products(phases, weights), at)
+      == range_list(0, alloy.size).sum(element => cell(phases, weights, made, at, element))
+  } by {
+    sum_scaled(
+      range_list(0, alloy.size),
+      item(made.units, at),
+      element => value_at(weights, element) * value_at(phases[at].atoms, element),
+      element => cell(phases, weights, made, at, element),
+    )
+  }
+
+  prove every element in 0..alloy.size {
+    made.batches * (item(alloy, element) * item(values(weights), element))
+      == range_list(0, phases.size).sum(at => cell(phases, weights, made, at, element))
+  } by {
+    unfold weigh(made.units, contents(phases, element))
+    sum_scaled(
+      range_list(0, phases.size),
+      value_at(weights, element),
+      at => item(made.units, at) * item(contents(phases, element), at),
+      at => cell(phases, weights, made, at, element),
+    )
+  }
+
+  sum_by_rows_or_columns(
+    range_list(0, phases.size),
+    range_list(0, alloy.size),
+    (at, element) => cell(phases, weights, made, at, element),
+    at => item(made.units, at) * item(products(phases, weights), at),
+    element => made.batches * (item(alloy, element) * item(values(weights), element)),
+  )
+  sum_scaled(
+    range_list(0, alloy.size),
+    made.batches,
+    element => item(alloy, element) * item(values(weights), element),
+    element => made.batches * (item(alloy, element) * item(values(weights), element)),
+  )
+  unfold weigh(made.units, products(phases, weights))
+  unfold weigh(alloy, values(weights))
+}
+
+spec fn cell(phases: [Phase], weights: [Integer], made: Recipe, at: Int, element: Int) -> Int {
+  item(made.units, at) * value_at(weights, element) * unit_atoms(phases, at, element)
+}
+
+// A recipe is above a floor by the total of its phases' heights, and none of those is negative.
+proof fn recipe_is_above(plane: Plane, phases: [Phase], made: Recipe, alloy: [Int]) {
+  require is_floor(plane, phases), plane.potentials.size == alloy.size, made.makes(phases, alloy)
+
+  spec above = plane.scale.value() * weigh(made.units, energies(phases))
+    - made.batches * weigh(alloy, values(plane.potentials))
+  claim above >= 0
+  claim every at, phase in phases { above > 0 or not made.has(at) or height(plane, phase) == 0 }
+
+  heights = phases.map(phase => height(plane, phase))
+  products_add_up(phases, plane.potentials, made, alloy)
+  recipe.quantities_combine(
+    plane.scale.value(),
+    energies(phases),
+    -1,
+    products(phases, plane.potentials),
+    heights,
+    made.units,
+  )
+  recipe.no_term_exceeds(made.units, heights)
+}
+
+proof fn mixture_touches(plane: Plane, phases: [Phase], mixture: Mixture, alloy: [Integer]) {
+  require is_floor(plane, phases), plane.potentials.size == alloy.size, plane.scale.value() > 0
+  require makes(phases, mixture, alloy)
+  require plane.scale.value() * energy_in(phases, mixture.parts)
+    == mixture.batches.value() * dot_value(plane.potentials, alloy)
+  claim touches(plane, phases, recipe_of(phases, mixture), values(alloy))
+
+  lowest = recipe_of(phases, mixture)
+  recipe.mixture_is_recipe(phases, mixture, alloy)
+  dot_is_weight(plane.potentials, alloy)
+  prove every other: Recipe {
+    if other.makes(phases, values(alloy)) { other.excess_over(lowest, energies(phases)) >= 0 }
+  } by {
+    excess_is_height(plane, phases, lowest, other, values(alloy))
+  }
+
+  prove every other: Recipe {
+    if other.is_lowest(phases, values(alloy)) {
+      every at, phase in phases { not other.has(at) or height(plane, phase) == 0 }
+    }
+  } by {
+    prove lowest.excess_over(other, energies(phases)) >= 0
+    excess_is_height(plane, phases, lowest, other, values(alloy))
+  }
+}
+
+proof fn excess_is_height(
+  plane: Plane,
+  phases: [Phase],
+  on_plane: Recipe,
+  other: Recipe,
+  alloy: [Int],
+) {
+  require is_floor(plane, phases), plane.potentials.size == alloy.size, plane.scale.value() > 0
+  require on_plane.batches > 0, other.makes(phases, alloy)
+  require plane.scale.value() * weigh(on_plane.units, energies(phases))
+    == on_plane.batches * weigh(alloy, values(plane.potentials))
+
+  spec excess = other.excess_over(on_plane, energies(phases))
+  claim excess >= 0
+  claim every at, phase in phases { excess > 0 or not other.has(at) or height(plane, phase) == 0 }
+
+  recipe_is_above(plane, phases, other, alloy)
+  above = plane.scale.value() * weigh(other.units, energies(phases))
+    - other.batches * weigh(alloy, values(plane.potentials))
+  prove plane.scale.value() * excess == on_plane.batches * above
+  recipe.same_sign(plane.scale.value(), excess, on_plane.batches, above)
+}
+
+proof fn nothing_is_beyond(wall: Plane, phases: [Phase], alloy: [Int]) {
+  require is_floor(wall, phases), wall.potentials.size == alloy.size, wall.scale.value() == 0
+  require weigh(alloy, values(wall.potentials)) > 0
+  claim nothing_makes(phases, alloy)
+
+  prove every made: Recipe { not made.makes(phases, alloy) } by {
+    recipe_is_above(wall, phases, made, alloy)
+  }
+}

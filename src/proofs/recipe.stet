@@ -1,0 +1,107 @@
+// The algebra of recipes.
+part of recipe
+
+pub spec fn combined(a: Int, first: Recipe, b: Int, second: Recipe) -> Recipe {
+  Recipe {
+    units: range_list(0, first.units.size)
+      .map(at => a * item(first.units, at) + b * item(second.units, at)),
+    batches: a * first.batches + b * second.batches,
+  }
+}
+
+proof fn terms_combine(a: Int, x: [Int], b: Int, y: [Int], z: [Int], per_unit: [Int], count: Int) {
+  require every at in 0..count { item(z, at) == a * item(x, at) + b * item(y, at) }
+  decreases count
+  claim range_list(0, count).sum(at => item(z, at) * item(per_unit, at))
+    == a * range_list(0, count).sum(at => item(x, at) * item(per_unit, at))
+      + b * range_list(0, count).sum(at => item(y, at) * item(per_unit, at))
+
+  if count > 0 { terms_combine(a, x, b, y, z, per_unit, count - 1) }
+}
+
+pub proof fn weights_combine(a: Int, first: Recipe, b: Int, second: Recipe, per_unit: [Int]) {
+  require first.units.size == second.units.size
+  claim weigh(combined(a, first, b, second).units, per_unit)
+    == a * weigh(first.units, per_unit) + b * weigh(second.units, per_unit)
+
+  sum = combined(a, first, b, second).units
+  terms_combine(a, first.units, b, second.units, sum, per_unit, sum.size)
+}
+
+pub proof fn quantities_combine(a: Int, x: [Int], b: Int, y: [Int], sum: [Int], units: [Int]) {
+  require every at in 0..units.size { item(sum, at) == a * item(x, at) + b * item(y, at) }
+  claim weigh(units, sum) == a * weigh(units, x) + b * weigh(units, y)
+
+  terms_combine(a, x, b, y, sum, units, units.size)
+}
+
+pub proof fn no_term_exceeds(units: [Int], per_unit: [Int]) {
+  require every at in 0..units.size { units[at] * item(per_unit, at) >= 0 }
+  claim weigh(units, per_unit) >= 0
+  claim every at in 0..units.size { units[at] * item(per_unit, at) <= weigh(units, per_unit) }
+
+  unfold weigh(units, per_unit)
+}
+
+pub proof fn weighs_nothing(units: [Int], per_unit: [Int]) {
+  require every at in 0..units.size { units[at] == 0 or item(per_unit, at) == 0 }
+  claim weigh(units, per_unit) == 0
+
+  unfold weigh(units, per_unit)
+}
+
+pub proof fn parts_weigh(phases: [Phase], parts: [Part], per_unit: [Int]) {
+  require per_unit.size == phases.size
+  decreases parts.size
+  claim weigh(units_by_phase(phases, parts), per_unit)
+    == parts.sum(part => part.units.value() * item(per_unit, part.phase))
+
+  units = units_by_phase(phases, parts)
+  if parts.last() is some(last) {
+    parts_weigh(phases, parts[..parts.size - 1], per_unit)
+    earlier = units_by_phase(phases, parts[..parts.size - 1])
+    prove every at in 0..phases.size {
+      item(units, at) == item(earlier, at) + if at == last.phase { last.units.value() } else { 0 }
+    }
+
+    if last.phase < phases.size {
+      sum_differs_at(
+        range_list(0, phases.size),
+        last.phase,
+        at => item(units, at) * item(per_unit, at),
+        at => item(earlier, at) * item(per_unit, at),
+      )
+    } else {
+      prove units == earlier
+    }
+  } else {
+    weighs_nothing(units, per_unit)
+  }
+}
+
+pub proof fn parts_hold(phases: [Phase], parts: [Part], element: Int) {
+  claim weigh(units_by_phase(phases, parts), contents(phases, element))
+    == atoms_in(phases, parts, element)
+
+  parts_weigh(phases, parts, contents(phases, element))
+}
+
+pub proof fn mixture_is_recipe(phases: [Phase], mixture: Mixture, alloy: [Integer]) {
+  require makes(phases, mixture, alloy)
+  claim recipe_of(phases, mixture).makes(phases, values(alloy))
+  claim weigh(recipe_of(phases, mixture).units, energies(phases))
+    == energy_in(phases, mixture.parts)
+
+  parts_weigh(phases, mixture.parts, energies(phases))
+  prove every element in 0..alloy.size {
+    weigh(units_by_phase(phases, mixture.parts), contents(phases, element))
+      == atoms_in(phases, mixture.parts, element)
+  } by {
+    parts_hold(phases, mixture.parts, element)
+  }
+}
+
+pub proof fn same_sign(a: Int, x: Int, b: Int, y: Int) {
+  require a > 0, b > 0, a * x == b * y
+  claim (x > 0) == (y > 0) and (x < 0) == (y < 0)
+}
