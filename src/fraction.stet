@@ -9,6 +9,8 @@ pub const zero = Fraction.of_ints(0, 1)
 pub const one = Fraction.of_ints(1, 1)
 
 pub fn divide_exactly(dividend: Integer, divisor: Integer) -> Integer {
+  claim result.value() * divisor.value() == dividend.value() and divisor.value() != 0
+
   division = dividend.div_rem_truncated(divisor) else panic("the divisor isn't zero")
   if not division.remainder.is_zero() { panic("the division leaves no remainder") }
   division.quotient

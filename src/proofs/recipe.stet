@@ -9,14 +9,30 @@ pub spec fn combined(a: Int, first: Recipe, b: Int, second: Recipe) -> Recipe {
   }
 }
 
-proof fn terms_combine(a: Int, x: [Int], b: Int, y: [Int], z: [Int], per_unit: [Int], count: Int) {
-  require every at in 0..count { item(z, at) == a * item(x, at) + b * item(y, at) }
+pub proof fn sums_combine(
+  count: Int,
+  c: Int,
+  z: fn(Int) -> Int,
+  a: Int,
+  x: fn(Int) -> Int,
+  b: Int,
+  y: fn(Int) -> Int,
+  weight: fn(Int) -> Int,
+) {
+  require every at in 0..count { c * z(at) == a * x(at) + b * y(at) }
   decreases count
-  claim range_list(0, count).sum(at => item(z, at) * item(per_unit, at))
-    == a * range_list(0, count).sum(at => item(x, at) * item(per_unit, at))
-      + b * range_list(0, count).sum(at => item(y, at) * item(per_unit, at))
+  claim c * range_list(0, count).sum(at => z(at) * weight(at))
+    == a * range_list(0, count).sum(at => x(at) * weight(at))
+      + b * range_list(0, count).sum(at => y(at) * weight(at))
 
-  if count > 0 { terms_combine(a, x, b, y, z, per_unit, count - 1) }
+  if count > 0 { sums_combine(count - 1, c, z, a, x, b, y, weight) }
+}
+
+pub proof fn one_term(count: Int, only: Int, term: fn(Int) -> Int) {
+  require 0 <= only < count, every at in 0..count { at == only or term(at) == 0 }
+  claim range_list(0, count).sum(term) == term(only)
+
+  sum_differs_at(range_list(0, count), only, term, _ => 0)
 }
 
 pub proof fn weights_combine(a: Int, first: Recipe, b: Int, second: Recipe, per_unit: [Int]) {
@@ -25,14 +41,32 @@ pub proof fn weights_combine(a: Int, first: Recipe, b: Int, second: Recipe, per_
     == a * weigh(first.units, per_unit) + b * weigh(second.units, per_unit)
 
   sum = combined(a, first, b, second).units
-  terms_combine(a, first.units, b, second.units, sum, per_unit, sum.size)
+  sums_combine(
+    sum.size,
+    1,
+    at => item(sum, at),
+    a,
+    at => item(first.units, at),
+    b,
+    at => item(second.units, at),
+    at => item(per_unit, at),
+  )
 }
 
 pub proof fn quantities_combine(a: Int, x: [Int], b: Int, y: [Int], sum: [Int], units: [Int]) {
   require every at in 0..units.size { item(sum, at) == a * item(x, at) + b * item(y, at) }
   claim weigh(units, sum) == a * weigh(units, x) + b * weigh(units, y)
 
-  terms_combine(a, x, b, y, sum, units, units.size)
+  sums_combine(
+    units.size,
+    1,
+    at => item(sum, at),
+    a,
+    at => item(x, at),
+    b,
+    at => item(y, at),
+    at => item(units, at),
+  )
 }
 
 pub proof fn no_term_exceeds(units: [Int], per_unit: [Int]) {
