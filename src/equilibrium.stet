@@ -1,9 +1,15 @@
 // What an alloy settles into.
 import big { Integer }
-import ./basis { Basis }
-import ./mixture { Mixture, Phase }
-import ./plane { Plane, is_lowest, is_out_of_reach }
+import ./basis { Basis, empty_is_right, own_phases_suffice, parts_add_up, put_keeps_right }
+import ./mixture { Mixture, Phase, are_compositions, has_compositions, value_at }
+import ./plane { Plane, height, is_lowest, is_out_of_reach }
+import ./recipe { Recipe, item, nothing_makes, recipe_of, units_by_phase, values }
 import ./simplex
+import ./ties {
+  has_no_empty_part, has_same_proportions, is_blend, is_listed, is_reaction_in, lists_every_tie,
+}
+
+part proofs/equilibrium
 
 pub type Equilibrium =
   // Every lowest mixture that isn't a blend of other lowest ones. More than one is an exact tie.
@@ -12,10 +18,16 @@ pub type Equilibrium =
   | out_of_reach(wall: Plane)
 
 pub fn settle(phases: [Phase], alloy: [Integer]) -> Equilibrium {
+  require has_compositions(phases, alloy.size)
   claim match result {
     :settled(mixtures) => mixtures.size > 0
       and every mixture in mixtures { is_lowest(phases, mixture, alloy) }
     :out_of_reach(_) => is_out_of_reach(phases, alloy)
+  }
+
+  claim match result {
+    :settled(mixtures) => lists_every_tie(phases, mixtures, values(alloy))
+    :out_of_reach(_) => nothing_makes(phases, values(alloy))
   }
 
   match simplex.search(phases, alloy) {
@@ -29,6 +41,7 @@ pub fn settle(phases: [Phase], alloy: [Integer]) -> Equilibrium {
         panic("the search's plane confirms its mixtures")
       }
 
+      prove plane.touches(phases, recipe_of(phases, mixtures[0]), values(alloy))
       :settled(mixtures)
     }
   }
@@ -43,12 +56,37 @@ pub fn Equilibrium.mixtures(take self) -> List<Mixture> {
 }
 
 fn mixtures_on(plane: Plane, phases: [Phase], alloy: [Integer]) -> List<Mixture> {
+  proved require are_compositions(phases, alloy.size)
+  claim every mixture in result { has_no_empty_part(mixture) }
+  claim every made: Recipe {
+    if made.makes(phases, values(alloy)) and plane.has_all_of(phases, made) {
+      is_listed(phases, result, made) or is_blend(phases, made, values(alloy))
+    }
+  }
+
   var candidates = List<Size>()
   for at, phase in phases {
+    invariant every each in candidates { each < at }
+    invariant every done in 0..at {
+      if has_elements_of(alloy, phases[done]) and height(plane, phases[done]) == 0 {
+        is_among(done, candidates)
+      }
+    }
+
     if has_elements_of(alloy, phase) and plane.height_of(phase).is_zero() { candidates.push(at) }
   }
 
-  completions(Basis.empty(alloy.size), candidates, phases, alloy)
+  empty = Basis.empty(alloy.size)
+  proof empty_is_right(empty, phases)
+  prove every made: Recipe {
+    if made.makes(phases, values(alloy)) and plane.has_all_of(phases, made) {
+      is_completion(made, empty, candidates, phases, alloy)
+    }
+  } by {
+    lowest_is_completion(plane, empty, candidates, phases, alloy, made)
+  }
+
+  completions(empty, candidates, phases, alloy)
 }
 
 fn has_elements_of(alloy: [Integer], phase: Phase) -> Bool {
@@ -64,21 +102,47 @@ fn completions(
   phases: [Phase],
   alloy: [Integer],
 ) -> List<Mixture> {
+  proved require basis.is_right(phases) and basis.slots.size == alloy.size
+  proved require are_compositions(phases, alloy.size)
+  proved require every phase in candidates { phase < phases.size }
+  claim every mixture in result { has_no_empty_part(mixture) }
+  claim has_every_completion(result, basis, candidates, phases, alloy)
+
   amounts = basis.amounts(alloy)
   if basis.empty_slot_in(amounts) is none {
     // These amounts are final, since any further phase would get none.
     mixture = basis.mixture(amounts)
+    prove every made: Recipe {
+      if is_completion(made, basis, candidates, phases, alloy) {
+        is_blend(phases, made, values(alloy))
+          or (has_no_empty_part(mixture) and has_same_proportions(recipe_of(phases, mixture), made))
+      }
+    } by {
+      final_amounts_are_only_ones(basis, amounts, mixture, candidates, phases, alloy, made)
+    }
+
     return if mixture.parts.all(part => part.units.sign() > 0) { [mixture] } else { [] }
   }
 
   var mixtures = List<Mixture>()
   for at, phase in candidates {
+    invariant every mixture in mixtures { has_no_empty_part(mixture) }
+    invariant leaves_only(candidates[at..], mixtures, basis, candidates, phases, alloy)
+
     used = basis.amounts(phases[phase].atoms)
-    slot = basis.empty_slot_in(used) else continue
+    slot = basis.empty_slot_in(used) else {
+      proof dependent_phase_is_done(basis, used, candidates, at, mixtures, phases, alloy)
+      continue
+    }
+
     var larger = copy basis
     larger.put(slot, phase, used)
-    mixtures.append(completions(larger, candidates[at + 1..], phases, alloy))
+    proof put_keeps_right(larger, basis, slot, phase, used, phases)
+    more = completions(larger, candidates[at + 1..], phases, alloy)
+    proof tried_phase_is_done(basis, larger, slot, candidates, at, mixtures, more, phases, alloy)
+    mixtures.append(more)
   }
 
+  proof none_is_left(basis, amounts, candidates, mixtures, phases, alloy)
   mixtures
 }

@@ -45,6 +45,25 @@ pub spec fn makes(phases: [Phase], mixture: Mixture, alloy: [Integer]) -> Bool {
     }
 }
 
+// Each phase has a count for every element. None is negative, and they aren't all zero.
+pub spec fn are_compositions(phases: [Phase], element_count: Int) -> Bool {
+  every phase in phases {
+    phase.atoms.size == element_count
+      and every count in phase.atoms { count.value() >= 0 }
+      and any count in phase.atoms { count.value() > 0 }
+  }
+}
+
+pub fn has_compositions(phases: [Phase], element_count: Size) -> Bool {
+  claim if result { are_compositions(phases, element_count) }
+
+  phases.all(phase => {
+    phase.atoms.size == element_count
+      and phase.atoms.all(count => count.sign() >= 0)
+      and phase.atoms.any(count => count.sign() > 0)
+  })
+}
+
 pub fn Mixture.is_balanced(self, phases: [Phase], alloy: [Integer]) -> Bool {
   claim result == makes(phases, self, alloy)
 

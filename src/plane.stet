@@ -67,12 +67,14 @@ fn Plane.has_none_below(self, phases: [Phase]) -> Bool {
   phases.all(phase => not @height_of(phase).negative)
 }
 
+pub spec fn Plane.has_all_of(self, phases: [Phase], made: Recipe) -> Bool {
+  every at, phase in phases { not made.has(at) or height(self, phase) == 0 }
+}
+
 // The recipe is a lowest one, and no lowest one has a phase that's off the plane.
-pub spec fn touches(plane: Plane, phases: [Phase], recipe: Recipe, alloy: [Int]) -> Bool {
-  recipe.is_lowest(phases, alloy) and every other: Recipe {
-    if other.is_lowest(phases, alloy) {
-      every at, phase in phases { not other.has(at) or height(plane, phase) == 0 }
-    }
+pub spec fn Plane.touches(self, phases: [Phase], made: Recipe, alloy: [Int]) -> Bool {
+  made.is_lowest(phases, alloy) and every other: Recipe {
+    if other.is_lowest(phases, alloy) { @has_all_of(phases, other) }
   }
 }
 
@@ -83,9 +85,7 @@ pub fn Plane.confirms(self, phases: [Phase], mixtures: [Mixture], alloy: [Intege
   }
 
   claim if result {
-    every mixture in mixtures {
-      touches(self, phases, recipe_of(phases, mixture), values(alloy))
-    }
+    every mixture in mixtures { @touches(phases, recipe_of(phases, mixture), values(alloy)) }
   }
 
   if @potentials.size != alloy.size or @scale.negative or @scale.is_zero() { return false }

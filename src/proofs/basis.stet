@@ -258,3 +258,116 @@ proof fn element_is_rebuilt(
     at => item(kept, at) * before.slot_atoms(phases, at, element),
   )
 }
+
+proof fn parts_match_slots(basis: Basis, phases: [Phase], amounts: [Integer], end: Int) {
+  require basis.finds_own_phases(phases), basis.scale.value() > 0
+  require 0 <= end <= basis.slots.size, amounts.size == basis.slots.size
+  decreases end
+
+  spec parts = basis.parts_before(end, amounts)
+  claim every phase in 0..phases.size {
+    units_in(parts, phase) == 0 or any slot in 0..end { basis.slots[slot] == phase }
+  }
+
+  claim every part in parts {
+    units_in(parts, part.phase) == part.units.value()
+      and any slot in 0..end { basis.slots[slot] == part.phase }
+  }
+
+  if end > 0 {
+    parts_match_slots(basis, phases, amounts, end - 1)
+    if basis.slots[end - 1] is some(phase) {
+      prove basis.amount(end - 1, phases[phase].atoms) == basis.scale.value()
+      prove every slot in 0..end - 1 { basis.slots[slot] != phase }
+    }
+  }
+}
+
+proof fn parts_hold_slots(
+  basis: Basis,
+  phases: [Phase],
+  amounts: [Integer],
+  atoms: [Integer],
+  element: Int,
+  end: Int,
+) {
+  require basis.is_square(), basis.gives(amounts, atoms), basis.needs_no_loose_atoms(amounts)
+  require 0 <= end <= basis.slots.size
+  decreases end
+  claim atoms_in(phases, basis.parts_before(end, amounts), element) == range_list(0, end)
+    .sum(slot => basis.amount(slot, atoms) * basis.slot_atoms(phases, slot, element))
+
+  if end > 0 {
+    parts_hold_slots(basis, phases, amounts, atoms, element, end - 1)
+  }
+}
+
+pub spec fn Basis.holds(self, phase: Int) -> Bool {
+  any held in @slots { held is some(kept) and kept == phase }
+}
+
+// If no loose atom is needed, the basis's phases add up to the composition.
+pub proof fn parts_add_up(
+  basis: Basis,
+  phases: [Phase],
+  amounts: [Integer],
+  atoms: [Integer],
+  parts: [Part],
+) {
+  require basis.is_right(phases), basis.gives(amounts, atoms), basis.needs_no_loose_atoms(amounts)
+  require atoms.size == basis.slots.size, basis.rebuilds(phases, atoms)
+  require is_permutation(parts, basis.parts_before(basis.slots.size, amounts))
+
+  spec made = Recipe { units: units_by_phase(phases, parts), batches: basis.scale.value() }
+  claim made.adds_up(phases, values(atoms))
+  claim every phase in 0..phases.size { not made.has(phase) or basis.holds(phase) }
+  claim every part in parts {
+    basis.holds(part.phase) and item(made.units, part.phase) == part.units.value()
+  }
+
+  unsorted = basis.parts_before(basis.slots.size, amounts)
+  parts_match_slots(basis, phases, amounts, basis.slots.size)
+  prove every phase in 0..phases.size { units_in(parts, phase) == units_in(unsorted, phase) } by {
+    permutation_sum(parts, unsorted, part => if part.phase == phase {
+      part.units.value()
+    } else {
+      0
+    })
+  }
+
+  prove made.units == units_by_phase(phases, unsorted)
+  prove every element in 0..atoms.size {
+    weigh(made.units, contents(phases, element)) == basis.scale.value() * value_at(atoms, element)
+  } by {
+    unfold basis.rebuilds(phases, atoms)
+    recipe.parts_hold(phases, unsorted, element)
+    parts_hold_slots(basis, phases, amounts, atoms, element, basis.slots.size)
+  }
+}
+
+// If the basis's phases can make a composition, it finds that no loose atom is needed.
+pub proof fn own_phases_suffice(
+  basis: Basis,
+  phases: [Phase],
+  amounts: [Integer],
+  atoms: [Integer],
+  made: Recipe,
+) {
+  require basis.is_right(phases), basis.gives(amounts, atoms), atoms.size == basis.slots.size
+  require made.makes(phases, values(atoms))
+  require every phase in 0..phases.size { not made.has(phase) or basis.holds(phase) }
+  claim basis.needs_no_loose_atoms(amounts)
+
+  prove every slot, held in basis.slots {
+    if held is none { value_at(amounts, slot) == 0 }
+  } by {
+    row = basis.inverse[slot]
+    prove every phase in 0..phases.size {
+      not made.has(phase) or basis.amount(slot, phases[phase].atoms) == 0
+    }
+
+    recipe.weighs_nothing(made.units, plane.products(phases, row))
+    plane.products_add_up(phases, row, made, values(atoms))
+    plane.dot_is_weight(row, atoms)
+  }
+}

@@ -140,7 +140,7 @@ proof fn recipe_is_above(plane: Plane, phases: [Phase], made: Recipe, alloy: [In
   spec above = plane.scale.value() * weigh(made.units, energies(phases))
     - made.batches * weigh(alloy, values(plane.potentials))
   claim above >= 0
-  claim every at, phase in phases { above > 0 or not made.has(at) or height(plane, phase) == 0 }
+  claim above > 0 or plane.has_all_of(phases, made)
 
   heights = phases.map(phase => height(plane, phase))
   products_add_up(phases, plane.potentials, made, alloy)
@@ -160,7 +160,7 @@ proof fn mixture_touches(plane: Plane, phases: [Phase], mixture: Mixture, alloy:
   require makes(phases, mixture, alloy)
   require plane.scale.value() * energy_in(phases, mixture.parts)
     == mixture.batches.value() * dot_value(plane.potentials, alloy)
-  claim touches(plane, phases, recipe_of(phases, mixture), values(alloy))
+  claim plane.touches(phases, recipe_of(phases, mixture), values(alloy))
 
   lowest = recipe_of(phases, mixture)
   recipe.mixture_is_recipe(phases, mixture, alloy)
@@ -172,9 +172,7 @@ proof fn mixture_touches(plane: Plane, phases: [Phase], mixture: Mixture, alloy:
   }
 
   prove every other: Recipe {
-    if other.is_lowest(phases, values(alloy)) {
-      every at, phase in phases { not other.has(at) or height(plane, phase) == 0 }
-    }
+    if other.is_lowest(phases, values(alloy)) { plane.has_all_of(phases, other) }
   } by {
     prove lowest.excess_over(other, energies(phases)) >= 0
     excess_is_height(plane, phases, lowest, other, values(alloy))
@@ -195,7 +193,7 @@ proof fn excess_is_height(
 
   spec excess = other.excess_over(on_plane, energies(phases))
   claim excess >= 0
-  claim every at, phase in phases { excess > 0 or not other.has(at) or height(plane, phase) == 0 }
+  claim excess > 0 or plane.has_all_of(phases, other)
 
   recipe_is_above(plane, phases, other, alloy)
   above = plane.scale.value() * weigh(other.units, energies(phases))

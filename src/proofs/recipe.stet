@@ -139,3 +139,60 @@ pub proof fn same_sign(a: Int, x: Int, b: Int, y: Int) {
   require a > 0, b > 0, a * x == b * y
   claim (x > 0) == (y > 0) and (x < 0) == (y < 0)
 }
+
+pub proof fn combination_adds_up(
+  phases: [Phase],
+  a: Int,
+  first: Recipe,
+  b: Int,
+  second: Recipe,
+  alloy: [Int],
+) {
+  require first.adds_up(phases, alloy), second.adds_up(phases, alloy)
+  claim combined(a, first, b, second).adds_up(phases, alloy)
+
+  sum = combined(a, first, b, second)
+  prove every element in 0..alloy.size {
+    weigh(sum.units, contents(phases, element)) == sum.batches * alloy[element]
+  } by {
+    weights_combine(a, first, b, second, contents(phases, element))
+  }
+}
+
+// Returns a reaction if the two have the same atoms, batch for batch.
+pub spec fn difference(first: Recipe, second: Recipe) -> Recipe {
+  combined(second.batches, first, -first.batches, second)
+}
+
+pub spec fn only(phases: [Phase], phase: Int) -> Recipe {
+  Recipe {
+    units: range_list(0, phases.size).map(at => if at == phase { 1 } else { 0 }),
+    batches: 1,
+  }
+}
+
+pub proof fn phase_makes_itself(phases: [Phase], phase: Int) {
+  require 0 <= phase < phases.size
+  claim only(phases, phase).makes(phases, values(phases[phase].atoms))
+
+  (units, atoms) = (only(phases, phase).units, phases[phase].atoms)
+  prove every element in 0..atoms.size {
+    weigh(units, contents(phases, element)) == value_at(atoms, element)
+  } by {
+    one_term(units.size, phase, at => item(units, at) * item(contents(phases, element), at))
+  }
+}
+
+// A recipe with no negative amount has some of each element that one of its phases has.
+pub proof fn has_atoms_of(phases: [Phase], made: Recipe, phase: Int, element: Int) {
+  require 0 <= phase < phases.size, made.units.size == phases.size, made.has(phase)
+  require every units in made.units { units >= 0 }
+  require every each in phases { value_at(each.atoms, element) >= 0 }
+  claim if value_at(phases[phase].atoms, element) > 0 {
+    weigh(made.units, contents(phases, element)) > 0
+  }
+
+  no_term_exceeds(made.units, contents(phases, element))
+  prove made.units[phase] * item(contents(phases, element), phase)
+    <= weigh(made.units, contents(phases, element))
+}
