@@ -45,6 +45,10 @@ pub spec fn Recipe.has_only_phases_of(self, other: Recipe) -> Bool {
   every phase in 0..@units.size { not @has(phase) or other.has(phase) }
 }
 
+pub spec fn Recipe.has_same_phases(self, other: Recipe) -> Bool {
+  @has_only_phases_of(other) and other.has_only_phases_of(self)
+}
+
 // This is positive if the recipe has more of a quantity than the other, batch for batch.
 pub spec fn Recipe.excess_over(self, other: Recipe, per_unit: [Int]) -> Int {
   weigh(@units, per_unit) * other.batches - weigh(other.units, per_unit) * @batches

@@ -196,3 +196,13 @@ pub proof fn has_atoms_of(phases: [Phase], made: Recipe, phase: Int, element: In
   prove made.units[phase] * item(contents(phases, element), phase)
     <= weigh(made.units, contents(phases, element))
 }
+
+// If a/b <= c/d and c/d <= e/f, then a/b <= e/f.
+pub proof fn ratios_chain(a: Int, b: Int, c: Int, d: Int, e: Int, f: Int) {
+  require b > 0, d > 0, f > 0, a * d <= c * b, c * f <= e * d
+  claim a * f <= e * b
+
+  mul_monotonic(a * d, c * b, f)
+  mul_monotonic(c * f, e * d, b)
+  prove (a * f) * d <= (e * b) * d
+}
