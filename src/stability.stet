@@ -1,6 +1,8 @@
 // Whether a phase lasts, or separates into others.
 import ./equilibrium { settle }
 import ./mixture { Mixture, Phase, energy_in, makes }
+import ./recipe { Recipe, recipe_of, values }
+import ./ties { is_blend, is_listed, lists_every_tie }
 
 pub type Verdict =
   | stable
@@ -13,12 +15,34 @@ pub spec fn undercuts(phases: [Phase], mixture: Mixture, phase: Phase) -> Bool {
     and energy_in(phases, mixture.parts) < mixture.batches.value() * phase.energy.value()
 }
 
+// Every lowest recipe with the phase's composition is that phase alone, one of these, or a blend.
+pub spec fn has_no_other_tie(phases: [Phase], at: Size, others: [Mixture]) -> Bool {
+  at < phases.size and every lowest: Recipe {
+    if lowest.is_lowest(phases, values(phases[at].atoms)) {
+      is_alone(lowest, at)
+        or is_listed(phases, others, lowest)
+        or is_blend(phases, lowest, values(phases[at].atoms))
+    }
+  }
+}
+
+spec fn is_alone(made: Recipe, at: Int) -> Bool {
+  every phase in 0..made.units.size { phase == at or not made.has(phase) }
+}
+
 pub fn judge(phases: [Phase], at: Size) -> Verdict {
   require at < phases.size
   claim if result is :unstable(mixtures) {
     mixtures.size > 0 and every mixture in mixtures { undercuts(phases, mixture, phases[at]) }
   } else {
     every other: Mixture { not undercuts(phases, other, phases[at]) }
+  }
+
+  // No tie is left out of a verdict.
+  claim match result {
+    :stable => has_no_other_tie(phases, at, [])
+    :tied(others) => has_no_other_tie(phases, at, others)
+    :unstable(mixtures) => lists_every_tie(phases, mixtures, values(phases[at].atoms))
   }
 
   phase = phases[at]
@@ -29,5 +53,24 @@ pub fn judge(phases: [Phase], at: Size) -> Verdict {
   }
 
   others = lowest.filter(mixture => mixture.parts.any(part => part.phase != at))
+  prove every made: Recipe {
+    if made.is_lowest(phases, values(phase.atoms)) and is_listed(phases, lowest, made) {
+      is_alone(made, at) or is_listed(phases, others, made)
+    }
+  } by {
+    prove every mixture in lowest {
+      if ties.has_same_proportions(recipe_of(phases, mixture), made) {
+        is_alone(made, at) or is_listed(phases, others, made)
+      }
+    } by {
+      if every part in mixture.parts { part.phase == at } {
+        recipe.units_are_parts(phases, mixture)
+        prove is_alone(made, at)
+      } else {
+        prove others.has(mixture)
+      }
+    }
+  }
+
   if others.is_empty() { :stable } else { :tied(others) }
 }
