@@ -107,19 +107,11 @@ fn Addition.possible_changes(self, phases: [Phase]) -> List<Fraction> {
 fn Addition.limits_of_answer(self, phases: [Phase], share: Fraction) -> List<Fraction> {
   boundaries: List<List<Integer>> = match settle(phases, @alloy_at(share)) {
     :out_of_reach(wall) => [wall.potentials]
-    :settled(mixtures) => mixtures.flat_map(mixture => @basis_of(mixture, phases).inverse)
+    :settled(mixtures) =>
+      mixtures.flat_map(mixture => Basis.of(mixture, phases, @host.size).inverse)
   }
 
   boundaries.filter_map(weights => @zero_of(weights))
-}
-
-fn Addition.basis_of(self, mixture: Mixture, phases: [Phase]) -> Basis {
-  var basis = Basis.empty(@host.size)
-  for part in mixture.parts {
-    basis.add_if_independent(part.phase, phases[part.phase].atoms)
-  }
-
-  basis
 }
 
 // The phases that appear and vanish at a point. A phase is present if any tied mixture has it.

@@ -70,6 +70,16 @@ pub fn Basis.empty(element_count: Size) -> Basis {
   }
 }
 
+// Returns a basis that holds the mixture's phases.
+pub fn Basis.of(mixture: Mixture, phases: [Phase], element_count: Size) -> Basis {
+  var basis = Basis.empty(element_count)
+  for part in mixture.parts {
+    basis.add_if_independent(part.phase, phases[part.phase].atoms)
+  }
+
+  basis
+}
+
 pub fn one_atom(element: Int, element_count: Size) -> List<Integer> {
   claim result.size == element_count
   claim every at, count in result {

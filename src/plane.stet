@@ -57,7 +57,7 @@ pub fn Plane.height_of(self, phase: Phase) -> Integer {
   @scale.mul(phase.energy).sub(dot(@potentials, phase.atoms))
 }
 
-spec fn is_floor(plane: Plane, phases: [Phase]) -> Bool {
+pub spec fn is_floor(plane: Plane, phases: [Phase]) -> Bool {
   every phase in phases { height(plane, phase) >= 0 }
 }
 
@@ -106,15 +106,22 @@ pub fn Plane.confirms(self, phases: [Phase], mixtures: [Mixture], alloy: [Intege
   true
 }
 
+// Returns true if the plane is upright, with no phase on its far side.
+pub fn Plane.is_wall(self, phases: [Phase]) -> Bool {
+  claim if result { @scale.value() == 0 and is_floor(self, phases) }
+
+  @scale.is_zero() and @has_none_below(phases)
+}
+
 // Returns true if the plane is a wall that has the alloy on one side and no phase on that side.
 pub fn Plane.rules_out(self, phases: [Phase], alloy: [Integer]) -> Bool {
   claim if result {
     is_out_of_reach(phases, alloy) and nothing_makes(phases, values(alloy))
   }
 
-  if @potentials.size != alloy.size or not @scale.is_zero() { return false }
+  if @potentials.size != alloy.size or not @is_wall(phases) { return false }
   beyond = dot(@potentials, alloy)
-  if beyond.negative or beyond.is_zero() or not @has_none_below(phases) { return false }
+  if beyond.negative or beyond.is_zero() { return false }
   prove every mixture: Mixture { not makes(phases, mixture, alloy) } by {
     mixture_is_above(self, phases, mixture, alloy)
   }

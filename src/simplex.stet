@@ -23,6 +23,20 @@ pub fn search(phases: [Phase], alloy: [Integer]) -> Finding {
   :tangent(descend(edit basis, phases, alloy, current => plane_through(current, phases)))
 }
 
+// Returns a wall between the phases and every alloy that lies between these two, if there is one.
+// The phases make such an alloy just if they make the sum of the two once more of each has been
+// taken away. So taking one away counts as a phase, whose atoms are negative.
+pub fn wall_along(phases: [Phase], first: [Integer], last: [Integer]) -> Plane {
+  sum = List.filled_by(first.size, element => first[element].add(last[element]))
+  var basis = Basis.empty(sum.size)
+  descend(edit basis, phases + [removal_of(first), removal_of(last)], sum, loose_atom_wall)
+}
+
+fn removal_of(alloy: [Integer]) -> Phase {
+  atoms = alloy.map(count => count.neg())
+  Phase { name: "", atoms, energy: Integer.from_int(0), is_brittle: false }
+}
+
 // A phase is below this plane if forming it would use up loose atoms.
 fn loose_atom_wall(basis: Basis) -> Plane {
   costs = basis.slots.map(held => Integer.from_int(if held is none { 1 } else { 0 }))
@@ -64,7 +78,8 @@ fn descend(
   }
 }
 
-// Returns the phase that's furthest below the plane, per atom.
+// Returns the phase that's furthest below the plane, per atom. That only saves steps, so it does no
+// harm that a removal is ranked wrongly.
 fn deepest_below(plane: Plane, phases: [Phase]) -> Size? {
   var deepest: Size? = none
   var least_height = Integer.from_int(0), its_atoms = Integer.from_int(1)

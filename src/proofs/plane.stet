@@ -202,7 +202,7 @@ proof fn excess_is_height(
   recipe.same_sign(plane.scale.value(), excess, on_plane.batches, above)
 }
 
-proof fn nothing_is_beyond(wall: Plane, phases: [Phase], alloy: [Int]) {
+pub proof fn nothing_is_beyond(wall: Plane, phases: [Phase], alloy: [Int]) {
   require is_floor(wall, phases), wall.potentials.size == alloy.size, wall.scale.value() == 0
   require weigh(alloy, values(wall.potentials)) > 0
   claim nothing_makes(phases, alloy)

@@ -207,25 +207,28 @@ pub proof fn ratios_chain(a: Int, b: Int, c: Int, d: Int, e: Int, f: Int) {
   prove (a * f) * d <= (e * b) * d
 }
 
-// A mixture with no empty part has just the phases that its parts name.
+// A mixture has just the phases that its parts name, apart from any that it has none of.
 pub proof fn units_are_parts(phases: [Phase], mixture: Mixture) {
-  require every part in mixture.parts { part.units.value() > 0 }
+  require every part in mixture.parts { part.units.value() >= 0 }
   claim every phase in 0..phases.size {
-    recipe_of(phases, mixture).has(phase) == any part in mixture.parts { part.phase == phase }
+    recipe_of(phases, mixture).has(phase)
+      == any part in mixture.parts { part.phase == phase and part.units.value() > 0 }
   }
 
   prove every phase in 0..phases.size {
-    (units_in(mixture.parts, phase) != 0) == any part in mixture.parts { part.phase == phase }
+    (units_in(mixture.parts, phase) != 0)
+      == any part in mixture.parts { part.phase == phase and part.units.value() > 0 }
   } by {
     some_part_has(mixture.parts, phase)
   }
 }
 
 proof fn some_part_has(parts: [Part], phase: Int) {
-  require every part in parts { part.units.value() > 0 }
+  require every part in parts { part.units.value() >= 0 }
   decreases parts.size
   claim units_in(parts, phase) >= 0
-  claim (units_in(parts, phase) > 0) == any part in parts { part.phase == phase }
+  claim (units_in(parts, phase) > 0)
+    == any part in parts { part.phase == phase and part.units.value() > 0 }
 
   if parts.size > 0 { some_part_has(parts[..parts.size - 1], phase) }
 }
