@@ -3,22 +3,59 @@ import big { Integer }
 import ./basis { Basis }
 import ./equilibrium { settle }
 import ./fraction { Fraction }
-import ./mixture { Atoms, Mixture, Phase, total }
+import ./mixture { Atoms, Mixture, Phase, are_compositions, total, total_value, value_at }
 import ./plane { dot, is_lowest, is_out_of_reach }
+import ./recipe { Recipe, item, nothing_makes, recipe_of, values }
+import ./segment { Between }
+import ./ties { can_be_made_from, describes, lists_every_tie }
+
+part proofs/addition
 
 // The added element's share of the atoms goes from `start` to 1. The other elements, which are the
 // host, keep their ratio.
 pub type Addition { host: Atoms, pub readonly element: Size, start: Fraction }
+  claim @element < @host.size and @host[@element].value() == 0 and total_value(@host) != 0
 
 // Returns none if the alloy has no other element, so that adding this one changes nothing.
 pub fn Addition.of(alloy: [Integer], element: Size) -> Addition? {
+  claim if result is some(addition) { addition.element == element and addition.starts_from(alloy) }
+
   var host = copy alloy
   host[element] = Integer.from_int(0)
   if total(host).is_zero() { return none }
   Addition { host, element, start: Fraction(alloy[element], total(alloy)) }
 }
 
+pub spec fn Addition.starts_from(self, alloy: [Integer]) -> Bool {
+  @host.size == alloy.size
+    and every at, count in alloy { at == @element or @host[at] == count }
+    and @start.is_ratio(value_at(alloy, @element), total_value(alloy))
+}
+
+// The alloy when the added element has this share.
+pub spec fn Addition.atoms_at(self, share: Fraction) -> [Int] {
+  (added, whole) = (share.numerator.value(), share.denominator.value())
+  range_list(0, @host.size).map(at => if at == @element {
+    added * total_value(@host)
+  } else {
+    (whole - added) * value_at(@host, at)
+  })
+}
+
+// The added element really has that share of the atoms.
+pub proof fn share_is_exact(addition: Addition, share: Fraction) {
+  spec atoms = addition.atoms_at(share)
+  claim share.is_ratio(
+    atoms[addition.element],
+    range_list(0, atoms.size).sum(at => item(atoms, at)),
+  )
+
+  atoms_add_up(addition, share)
+}
+
 fn Addition.alloy_at(self, share: Fraction) -> Atoms {
+  claim values(result) == @atoms_at(share)
+
   var atoms = @host.map(count => count.mul(share.denominator.sub(share.numerator)))
   atoms[@element] = share.numerator.mul(total(@host))
   atoms
@@ -39,35 +76,117 @@ pub data Stage { from: Fraction, to: Fraction, alloy: Atoms, mixtures: List<Mixt
 
 pub fn Stage.is_point(self) -> Bool { @from == @to }
 
+pub spec fn Stage.has(self, share: Fraction) -> Bool {
+  if @is_point() {
+    @from.gap_to(share) == 0
+  } else {
+    @from.gap_to(share) > 0 and share.gap_to(@to) > 0
+  }
+}
+
 spec fn is_settled(stage: Stage, phases: [Phase]) -> Bool {
   if stage.mixtures.size == 0 { return is_out_of_reach(phases, stage.alloy) }
   every mixture in stage.mixtures { is_lowest(phases, mixture, stage.alloy) }
+    and lists_every_tie(phases, stage.mixtures, values(stage.alloy))
+}
+
+// The stage's alloy is the one at a share that's in it, and its mixtures hold at all such shares.
+pub spec fn Addition.passes_through(self, stage: Stage, phases: [Phase]) -> Bool {
+  opaque
+  any share: Fraction { stage.has(share) and values(stage.alloy) == @atoms_at(share) }
+    and every mixture in stage.mixtures { ties.has_no_empty_part(mixture) }
+    and every share: Fraction {
+      if stage.has(share) { describes(phases, stage.mixtures, @atoms_at(share)) }
+    }
+}
+
+// Points and ranges take turns, with a point at each end, and each begins where the last one ends.
+pub spec fn are_joined(stages: [Stage]) -> Bool {
+  stages.size % 2 == 1
+    and every at, stage in stages {
+      if at % 2 == 0 { stage.is_point() } else { stage.from.gap_to(stage.to) > 0 }
+    }
+    and every at in 1..stages.size { stages[at - 1].to == stages[at].from }
+}
+
+// The stages run from the starting alloy to the pure element, and each is right throughout.
+pub spec fn Addition.is_traced_by(self, stages: [Stage], phases: [Phase]) -> Bool {
+  are_joined(stages)
+    and stages[0].from == @start
+    and stages[stages.size - 1].to == fraction.one
+    and every stage in stages { @passes_through(stage, phases) }
 }
 
 // Returns points and the ranges between them in turn, from the starting alloy to the pure element.
 pub fn Addition.stages(self, phases: [Phase]) -> List<Stage> {
   claim every stage in result { is_settled(stage, phases) }
+  claim @is_traced_by(result, phases)
 
-  var stages: List<Stage> = [@stage(phases, @start, @start)]
+  // No share is skipped.
+  claim every share: Fraction {
+    if @start.gap_to(share) >= 0 and share.gap_to(fraction.one) >= 0 {
+      any stage in result { stage.has(share) }
+    }
+  }
+
+  var stages: List<Stage> = [@point(phases, @start)]
   var previous = @start
-  for share in @possible_changes(phases) + [fraction.one] {
-    point = @stage(phases, share, share)
+  shares = @possible_changes(phases) + [fraction.one]
+  for at, share in shares {
+    invariant are_joined(stages)
+      and stages[0].from == @start
+      and stages[stages.size - 1].to == previous
+    invariant every stage in stages { is_settled(stage, phases) and @passes_through(stage, phases) }
+    invariant at < shares.size or previous == fraction.one
+
+    point = @point(phases, share)
 
     // Being past one wall changes nothing while there's another.
     if point.mixtures.is_empty() and share != fraction.one { continue }
-    stages.push(@stage(phases, previous, share))
+    stages.push(@range(phases, previous, share))
     stages.push(point)
     previous = share
+  }
+
+  prove every share: Fraction {
+    if @start.gap_to(share) >= 0 and share.gap_to(fraction.one) >= 0 {
+      any stage in stages { stage.has(share) }
+    }
+  } by {
+    some_stage_has(stages, share, 0, stages.size - 1)
   }
 
   stages
 }
 
-fn Addition.stage(self, phases: [Phase], from: Fraction, to: Fraction) -> Stage {
-  claim is_settled(result, phases)
+fn Addition.point(self, phases: [Phase], share: Fraction) -> Stage {
+  claim result.from == share and result.to == share
+  claim is_settled(result, phases) and @passes_through(result, phases)
 
-  alloy = @alloy_at(middle(from, to))
-  Stage { from, to, alloy, mixtures: settle(phases, alloy).mixtures() }
+  alloy = @alloy_at(share)
+  stage = Stage { from: share, to: share, alloy, mixtures: settle(phases, alloy).mixtures() }
+  proof point_holds(self, stage, phases)
+  stage
+}
+
+// Panics if a point has been missed, so that the answer at the middle doesn't reach both ends.
+fn Addition.range(self, phases: [Phase], from: Fraction, to: Fraction) -> Stage {
+  claim result.from == from and result.to == to and from.gap_to(to) > 0
+  claim is_settled(result, phases) and @passes_through(result, phases)
+
+  share = middle(from, to)
+  if not (from.is_below(share) and share.is_below(to) and from.is_below(to)) {
+    panic("the points are in order")
+  }
+
+  alloy = @alloy_at(share)
+  stage = Stage { from, to, alloy, mixtures: settle(phases, alloy).mixtures() }
+  if not segment.holds_between(stage.mixtures, phases, @alloy_at(from), @alloy_at(to)) {
+    panic("the same phases are lowest from one point to the next")
+  }
+
+  proof range_holds(self, stage, phases, share)
+  stage
 }
 
 fn middle(low: Fraction, high: Fraction) -> Fraction { low.add(high).mul(Fraction.of_ints(1, 2)) }

@@ -34,6 +34,15 @@ test "a range too narrow for any sampling is found" {
   expect outline(phases, [1, 0], 1) == "0 [[0, 2]] 0.5 [[2, 3]] 0.500000000000000001 [[1, 3]] 1"
 }
 
+test "a range that has a point inside it is refused" {
+  addition = Addition.of(atoms_of([1, 0]), 1) else panic("there's another element")
+  (first, last) = (addition.alloy_at(fraction.zero), addition.alloy_at(Fraction.of_ints(3, 5)))
+  for phases in [binary(-1), binary(0), [phase_of("AB", [1, 1], 0)]] {
+    mixtures = settle(phases, addition.alloy_at(Fraction.of_ints(3, 10))).mixtures()
+    expect not segment.holds_between(mixtures, phases, first, last)
+  }
+}
+
 test "an element can't be added to itself" { expect Addition.of(atoms_of([0, 2]), 1) is none }
 
 // Works the alloy out another way, by adding atoms to it until the element has this share.

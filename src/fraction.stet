@@ -4,6 +4,16 @@ import decimal
 
 // A fraction in lowest terms, so `==` compares values.
 pub type Fraction { pub readonly numerator: Integer, pub readonly denominator: Integer }
+  claim @denominator.value() > 0
+
+pub spec fn Fraction.is_ratio(self, top: Int, bottom: Int) -> Bool {
+  bottom != 0 and @numerator.value() * bottom == top * @denominator.value()
+}
+
+// This is positive if the other is larger, and 0 if they're equal.
+pub spec fn Fraction.gap_to(self, other: Fraction) -> Int {
+  other.numerator.value() * @denominator.value() - @numerator.value() * other.denominator.value()
+}
 
 pub const zero = Fraction.of_ints(0, 1)
 pub const one = Fraction.of_ints(1, 1)
@@ -18,6 +28,7 @@ pub fn divide_exactly(dividend: Integer, divisor: Integer) -> Integer {
 
 pub fn Fraction.new(numerator: Integer, denominator: Integer) -> Fraction {
   require not denominator.is_zero()
+  claim result.is_ratio(numerator.value(), denominator.value())
 
   gcd = numerator.magnitude.gcd(denominator.magnitude)
   common = Integer.from_sign_and_magnitude(denominator.negative, gcd)
@@ -34,6 +45,8 @@ pub fn Fraction.of_ints(numerator: Int, denominator: Int) -> Fraction {
 pub fn Fraction.sign(self) -> Int { @numerator.sign() }
 
 pub fn Fraction.is_below(self, other: Fraction) -> Bool {
+  claim result == (@gap_to(other) > 0)
+
   @numerator.mul(other.denominator).compare(other.numerator.mul(@denominator)) < 0
 }
 

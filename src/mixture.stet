@@ -106,9 +106,20 @@ pub fn Mixture.energy(self, phases: [Phase]) -> Integer {
   energy
 }
 
+pub spec fn total_value(counts: [Integer]) -> Int {
+  range_list(0, counts.size).sum(at => value_at(counts, at))
+}
+
 pub fn total(counts: [Integer]) -> Integer {
+  claim result.value() == total_value(counts)
+
   var sum = Integer.from_int(0)
-  for count in counts { sum = sum.add(count) }
+  for at, count in counts {
+    invariant sum.value() == range_list(0, at).sum(done => value_at(counts, done))
+
+    sum = sum.add(count)
+  }
+
   sum
 }
 

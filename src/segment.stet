@@ -23,9 +23,33 @@ pub spec fn Between.lies_between(self, first: [Int], last: [Int]) -> Bool {
     }
 }
 
+// Each mixture's phases make every alloy between the ends. If there are no mixtures, nothing does.
+pub spec fn reach_across(mixtures: [Mixture], phases: [Phase], first: [Int], last: [Int]) -> Bool {
+  every inside: Between {
+    if inside.lies_between(first, last) {
+      (mixtures.size > 0 or nothing_makes(phases, inside.alloy)) and every mixture in mixtures {
+        can_be_made_from(phases, recipe_of(phases, mixture), inside.alloy)
+      }
+    }
+  }
+}
+
+pub fn holds_between(
+  mixtures: [Mixture],
+  phases: [Phase],
+  first: [Integer],
+  last: [Integer],
+) -> Bool {
+  proved require every mixture in mixtures { has_no_empty_part(mixture) }
+  claim if result { reach_across(mixtures, phases, values(first), values(last)) }
+
+  if mixtures.is_empty() { return is_all_out_of_reach(phases, first, last) }
+  mixtures.all(mixture => spans(mixture, phases, first, last))
+}
+
 // Returns true if every alloy between the ends can be made with some of each of the mixture's
 // phases.
-pub fn spans(mixture: Mixture, phases: [Phase], first: [Integer], last: [Integer]) -> Bool {
+fn spans(mixture: Mixture, phases: [Phase], first: [Integer], last: [Integer]) -> Bool {
   proved require has_no_empty_part(mixture)
   claim if result {
     every inside: Between {
@@ -74,7 +98,7 @@ fn together_have_same_phases(one: Mixture, other: Mixture, mixture: Mixture) -> 
 }
 
 // Returns true if no mixture makes any alloy between the ends.
-pub fn is_all_out_of_reach(phases: [Phase], first: [Integer], last: [Integer]) -> Bool {
+fn is_all_out_of_reach(phases: [Phase], first: [Integer], last: [Integer]) -> Bool {
   claim if result {
     every inside: Between {
       if inside.lies_between(values(first), values(last)) { nothing_makes(phases, inside.alloy) }
