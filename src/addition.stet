@@ -236,15 +236,64 @@ fn Addition.limits_of_answer(self, phases: [Phase], share: Fraction) -> List<Fra
 // The phases that appear and vanish at a point. A phase is present if any tied mixture has it.
 pub data Change { appearing: List<Size>, vanishing: List<Size> }
 
+pub spec fn Stage.lists(self, phase: Size) -> Bool {
+  any mixture in @mixtures {
+    any part in mixture.parts { part.phase == phase }
+  }
+}
+
+// A stage lists just the phases that can form, at every share in it.
+pub proof fn stage_lists_what_forms(
+  addition: Addition,
+  stage: Stage,
+  phases: [Phase],
+  share: Fraction,
+  phase: Size,
+) {
+  require addition.passes_through(stage, phases), stage.has(share), phase < phases.size
+  claim stage.lists(phase) == any lowest: Recipe {
+    lowest.is_lowest(phases, addition.atoms_at(share)) and lowest.has(phase)
+  }
+
+  prove describes(phases, stage.mixtures, addition.atoms_at(share))
+  prove every mixture in stage.mixtures {
+    recipe_of(phases, mixture).has(phase) == any part in mixture.parts { part.phase == phase }
+  } by {
+    recipe.units_are_parts(phases, mixture)
+  }
+}
+
 pub fn change_at(stages: [Stage], point: Size) -> Change {
-  nearby = stages[max(point - 1, 0)..min(point + 2, stages.size)].map(stage => stage.phases())
-  involved = Set.of(nearby.flat_map(phases => phases.keys())).keys().sorted()
+  require point < stages.size
+
+  // At either end of the addition, the point stands in for the range that it doesn't have.
+  spec before = stages[max(point - 1, 0)]
+  spec after = stages[min(point + 1, stages.size - 1)]
+  claim every phase: Size {
+    result.appearing.has(phase)
+      == (not before.lists(phase) and (stages[point].lists(phase) or after.lists(phase)))
+  }
+
+  claim every phase: Size {
+    result.vanishing.has(phase)
+      == ((before.lists(phase) or stages[point].lists(phase)) and not after.lists(phase))
+  }
+
+  earlier = stages[max(point - 1, 0)].phases()
+  later = stages[min(point + 1, stages.size - 1)].phases()
+  involved = earlier.union(stages[point].phases()).union(later).keys().sorted()
+  prove every phase: Size {
+    involved.has(phase) == (before.lists(phase) or stages[point].lists(phase) or after.lists(phase))
+  }
+
   Change {
-    appearing: involved.filter(phase => not nearby[0].has(phase)),
-    vanishing: involved.filter(phase => not nearby[nearby.size - 1].has(phase)),
+    appearing: involved.filter(phase => not earlier.has(phase)),
+    vanishing: involved.filter(phase => not later.has(phase)),
   }
 }
 
 fn Stage.phases(self) -> Set<Size> {
+  claim every phase: Size { result.has(phase) == @lists(phase) }
+
   Set.of(@mixtures.flat_map(mixture => mixture.parts.map(part => part.phase)))
 }
