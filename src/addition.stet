@@ -84,7 +84,7 @@ pub spec fn Stage.has(self, share: Fraction) -> Bool {
   }
 }
 
-spec fn is_settled(stage: Stage, phases: [Phase]) -> Bool {
+pub spec fn is_settled(stage: Stage, phases: [Phase]) -> Bool {
   if stage.mixtures.size == 0 { return is_out_of_reach(phases, stage.alloy) }
   every mixture in stage.mixtures { is_lowest(phases, mixture, stage.alloy) }
     and lists_every_tie(phases, stage.mixtures, values(stage.alloy))
@@ -109,22 +109,25 @@ pub spec fn are_joined(stages: [Stage]) -> Bool {
     and every at in 1..stages.size { stages[at - 1].to == stages[at].from }
 }
 
+pub spec fn Addition.has(self, share: Fraction) -> Bool {
+  @start.gap_to(share) >= 0 and share.gap_to(fraction.one) >= 0
+}
+
 // The stages run from the starting alloy to the pure element, and each is right throughout.
 pub spec fn Addition.is_traced_by(self, stages: [Stage], phases: [Phase]) -> Bool {
   are_joined(stages)
     and stages[0].from == @start
     and stages[stages.size - 1].to == fraction.one
-    and every stage in stages { @passes_through(stage, phases) }
+    and every stage in stages { is_settled(stage, phases) and @passes_through(stage, phases) }
 }
 
 // Returns points and the ranges between them in turn, from the starting alloy to the pure element.
 pub fn Addition.stages(self, phases: [Phase]) -> List<Stage> {
-  claim every stage in result { is_settled(stage, phases) }
   claim @is_traced_by(result, phases)
 
   // No share is skipped.
   claim every share: Fraction {
-    if @start.gap_to(share) >= 0 and share.gap_to(fraction.one) >= 0 {
+    if @has(share) {
       any stage in result { stage.has(share) }
     }
   }
@@ -149,7 +152,7 @@ pub fn Addition.stages(self, phases: [Phase]) -> List<Stage> {
   }
 
   prove every share: Fraction {
-    if @start.gap_to(share) >= 0 and share.gap_to(fraction.one) >= 0 {
+    if @has(share) {
       any stage in stages { stage.has(share) }
     }
   } by {

@@ -3,6 +3,7 @@ import cli
 import io
 import system
 import ./alloy { BadAlloy }
+import ./brittleness
 import ./equilibrium { settle }
 import ./phase_table { BadTable }
 import ./report
@@ -42,7 +43,8 @@ fn work_out(options: Options) -> Answer {
     stages = addition.stages(asked.phases)
     element = asked.elements[addition.element]
     sections.push(report.stages_of_addition(asked.phases, stages, element))
-    sections.push(report.free_ranges(asked.phases, stages, element))
+    ranges = brittleness.ranges(proof_only(addition), asked.phases, stages)
+    sections.push(report.free_ranges(ranges, element))
   }
 
   if options.stability { sections.push(report.verdicts(asked.phases)) }

@@ -1,7 +1,7 @@
 // Puts the answers into words. Each public function returns one section, with no final newline.
 import ./addition { Stage, change_at }
 import ./alloy { Alloy }
-import ./brittleness { Run, free_runs, tied_runs }
+import ./brittleness { Interval, Ranges }
 import ./mixture { Mixture, Phase, shares }
 import ./phase_table { PhaseTable }
 import ./stability { judge }
@@ -77,30 +77,27 @@ fn events(phases: [Phase], stages: [Stage], point: Size) -> List<Text> {
   told
 }
 
-pub fn free_ranges(phases: [Phase], stages: [Stage], element: Str) -> Text {
+pub fn free_ranges(ranges: Ranges, element: Str) -> Text {
   var lines: List<Text> = ["Free of brittle phases:"]
-  free = free_runs(phases, stages)
-  if free.is_empty() { lines.push("  nowhere") }
-  for run in free { lines.push("  {range(stages, run, element)}") }
+  if ranges.free.is_empty() { lines.push("  nowhere") }
+  for interval in ranges.free { lines.push("  {range(interval, element)}") }
 
-  tied = tied_runs(phases, stages)
-  if not tied.is_empty() {
+  if not ranges.uncertain.is_empty() {
     lines.push("Uncertain, since a brittle mixture ties with one that isn't:")
   }
 
-  for run in tied { lines.push("  {range(stages, run, element)}") }
+  for interval in ranges.uncertain { lines.push("  {range(interval, element)}") }
   lines.join("\n")
 }
 
-fn range(stages: [Stage], run: Run, element: Str) -> Text {
-  first = stages[run.first]
-  last = stages[run.last]
-  if first.from == last.to { return "{element} = {first.from.percent()} exactly" }
-  "{first.from.percent()} {bound_sign(first)} {element} {bound_sign(last)} {last.to.percent()}"
+fn range(interval: Interval, element: Str) -> Text {
+  (from, to) = (interval.from.percent(), interval.to.percent())
+  if interval.from == interval.to { return "{element} = {from} exactly" }
+  "{from} {bound_sign(interval.includes_from)} {element} {bound_sign(interval.includes_to)} {to}"
 }
 
-fn bound_sign(outermost: Stage) -> Str {
-  if outermost.is_point() { "<=" } else { "<" }
+fn bound_sign(is_included: Bool) -> Str {
+  if is_included { "<=" } else { "<" }
 }
 
 fn mixture_lines(phases: [Phase], tied: [Mixture]) -> List<Text> {

@@ -144,17 +144,72 @@ proof fn range_holds(addition: Addition, stage: Stage, phases: [Phase], sampled:
   }
 }
 
-// A share that's between two of the points is in a stage between them.
+// The share is in one of the stages from `first` to `last`, going by where those two begin and end.
+pub spec fn is_within(stages: [Stage], share: Fraction, first: Int, last: Int) -> Bool {
+  0 <= first <= last < stages.size
+    and stages[first].starts_by(share)
+    and stages[last].lasts_until(share)
+}
+
+pub spec fn Stage.starts_by(self, share: Fraction) -> Bool {
+  @from.gap_to(share) > 0 or (@is_point() and @from.gap_to(share) == 0)
+}
+
+pub spec fn Stage.lasts_until(self, share: Fraction) -> Bool {
+  share.gap_to(@to) > 0 or (@is_point() and share.gap_to(@to) == 0)
+}
+
 pub proof fn some_stage_has(stages: [Stage], share: Fraction, first: Int, last: Int) {
-  require are_joined(stages), 0 <= first <= last < stages.size, first % 2 == 0, last % 2 == 0
-  require stages[first].from.gap_to(share) >= 0, share.gap_to(stages[last].to) >= 0
+  require are_joined(stages), is_within(stages, share, first, last)
   decreases last
   claim any at in first..last + 1 { stages[at].has(share) }
 
-  if not stages[last].has(share) {
-    prove first < last
-      and stages[last - 1].to == stages[last].from
-      and stages[last - 2].to == stages[last - 1].from
-    if not stages[last - 1].has(share) { some_stage_has(stages, share, first, last - 2) }
+  if not stages[last].starts_by(share) {
+    prove first < last and stages[last - 1].to == stages[last].from
+    prove stages[last - 1].is_point() != stages[last].is_point()
+    some_stage_has(stages, share, first, last - 1)
+  } else {
+    prove stages[last].has(share)
+  }
+}
+
+pub proof fn stages_are_in_order(stages: [Stage], share: Fraction, first: Int, at: Int, last: Int) {
+  require are_joined(stages), 0 <= first <= at <= last < stages.size, stages[at].has(share)
+  decreases last - first
+  claim is_within(stages, share, first, last)
+
+  if first < at {
+    stages_are_in_order(stages, share, first + 1, at, last)
+    prove stages[first].to == stages[first + 1].from
+    if not stages[first].is_point() { gaps_add_up(stages[first].from, stages[first].to, share) }
+  } else if at < last {
+    stages_are_in_order(stages, share, first, at, last - 1)
+    prove stages[last - 1].to == stages[last].from
+    if not stages[last].is_point() { gaps_add_up(share, stages[last].from, stages[last].to) }
+  }
+}
+
+proof fn gaps_add_up(low: Fraction, between: Fraction, high: Fraction) {
+  require low.gap_to(between) >= 0, between.gap_to(high) >= 0
+  claim low.gap_to(high) > 0 or (low.gap_to(between) == 0 and between.gap_to(high) == 0)
+
+  prove between.denominator.value() * low.gap_to(high)
+    == high.denominator.value() * low.gap_to(between)
+      + low.denominator.value() * between.gap_to(high)
+
+  mul_monotonic(1, high.denominator.value(), low.gap_to(between))
+  mul_monotonic(1, low.denominator.value(), between.gap_to(high))
+}
+
+// The stages hold just the addition's shares.
+pub proof fn stages_cover(addition: Addition, stages: [Stage], phases: [Phase], share: Fraction) {
+  require addition.is_traced_by(stages, phases)
+  claim addition.has(share) == any stage in stages { stage.has(share) }
+
+  if addition.has(share) { some_stage_has(stages, share, 0, stages.size - 1) }
+  prove every at, stage in stages {
+    if stage.has(share) { addition.has(share) }
+  } by {
+    stages_are_in_order(stages, share, 0, at, stages.size - 1)
   }
 }
