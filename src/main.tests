@@ -180,6 +180,46 @@ test "lists the ranges that are free of brittle phases" with scenarios {
   })
 }
 
+test "a brittle range too narrow for any sampling is left out of the free ones" with scenarios {
+  with_tool(() => {
+    (zeros, nines) = ("0".repeat(40), "9".repeat(40))
+    write_file(
+      "narrow",
+      """
+        phase,energy_per_atom,brittle,A,B
+        A,0,no,1,
+        B,0,no,,1
+        B_rich,-1,no,0.4{nines},0.5{zeros[1..]}1
+        A_rich,-1,no,0.5{zeros[1..]}1,0.4{nines}
+        AB,-1.{zeros}{zeros}1,yes,1,1
+        """,
+    )
+    expect section("narrow A=1 --add B", 3) == """
+      Free of brittle phases:
+        0% <= B <= 49.{nines[1..]}%
+        50.{zeros[2..]}1% <= B <= 100%
+      """
+  })
+}
+
+test "lists each free range between several brittle phases" with scenarios {
+  with_tool(() => {
+    var rows = "phase,energy_per_atom,brittle,A,B"
+    for b in 0..=10 {
+      rows += "\nP{b},{b * b},{if b is 2 | 4 | 7 { "yes" } else { "no" }},{10 - b},{b}"
+    }
+
+    write_file("bowl", rows)
+    expect section("bowl A=1 --add B", 3) == """
+      Free of brittle phases:
+        0% <= B <= 10%
+        B = 30% exactly
+        50% <= B <= 60%
+        80% <= B <= 100%
+      """
+  })
+}
+
 test "the added element may be a fifth" with scenarios {
   with_tool(() => {
     expect section("plain A=1 B=1 C=1 D=1 --add E", 2).starts_with("Adding E")
