@@ -139,6 +139,8 @@ pub fn Addition.stages(self, phases: [Phase]) -> List<Stage> {
     invariant are_joined(stages)
       and stages[0].from == @start
       and stages[stages.size - 1].to == previous
+
+    // Each stage has been checked as it was made.
     invariant every stage in stages { is_settled(stage, phases) and @passes_through(stage, phases) }
     invariant at < shares.size or previous == fraction.one
 
@@ -261,8 +263,6 @@ pub proof fn stage_lists_what_forms(
   prove describes(phases, stage.mixtures, addition.atoms_at(share))
   prove every mixture in stage.mixtures {
     recipe_of(phases, mixture).has(phase) == any part in mixture.parts { part.phase == phase }
-  } by {
-    recipe.units_are_parts(phases, mixture)
   }
 }
 

@@ -120,7 +120,6 @@ pub fn Basis.put(edit self, slot: Size, phase: Size, amounts: [Integer]) {
   pivot_row = @inverse[slot].map(entry => entry.mul_int(amounts[slot].sign()))
   spec before = @inverse
   for other, edit row in @inverse {
-    invariant @inverse.size == before.size
     invariant every at in other..before.size { @inverse[at] == before[at] }
     invariant every at in 0..other {
       at == slot
@@ -136,7 +135,6 @@ pub fn Basis.put(edit self, slot: Size, phase: Size, amounts: [Integer]) {
 
     if other == slot { continue }
     for element, edit entry in row {
-      invariant row.size == before[other].size
       invariant every at in element..row.size { row[at] == before[other][at] }
       invariant every at in 0..element {
         @scale.value() * row[at].value()
@@ -166,8 +164,6 @@ pub fn Basis.mixture(self, amounts: [Integer]) -> Mixture {
 
   var parts = List<Part>()
   for slot, held in @slots {
-    invariant parts == @parts_before(slot, amounts)
-
     if held is some(phase) { parts.push(Part { phase, units: amounts[slot] }) }
   }
 

@@ -66,13 +66,6 @@ fn mixtures_on(plane: Plane, phases: [Phase], alloy: [Integer]) -> List<Mixture>
 
   var candidates = List<Size>()
   for at, phase in phases {
-    invariant every each in candidates { each < at }
-    invariant every done in 0..at {
-      if has_elements_of(alloy, phases[done]) and height(plane, phases[done]) == 0 {
-        is_among(done, candidates)
-      }
-    }
-
     if has_elements_of(alloy, phase) and plane.height_of(phase).is_zero() { candidates.push(at) }
   }
 
@@ -126,7 +119,7 @@ fn completions(
 
   var mixtures = List<Mixture>()
   for at, phase in candidates {
-    invariant every mixture in mixtures { has_no_empty_part(mixture) }
+    // Whatever hasn't been found yet needs none of the candidates that have been tried.
     invariant leaves_only(candidates[at..], mixtures, basis, candidates, phases, alloy)
 
     used = basis.amounts(phases[phase].atoms)

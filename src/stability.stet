@@ -65,9 +65,6 @@ pub fn judge(phases: [Phase], at: Size) -> Verdict {
     } by {
       if every part in mixture.parts { part.phase == at } {
         recipe.units_are_parts(phases, mixture)
-        prove is_alone(made, at)
-      } else {
-        prove others.has(mixture)
       }
     }
   }

@@ -118,17 +118,12 @@ pub proof fn ties_carry_over(
   }
 }
 
+// So no phase that can form is missing from the mixtures that `settle` returns.
 pub proof fn ties_describe(phases: [Phase], mixtures: [Mixture], alloy: [Int]) {
   require are_compositions(phases, alloy.size),
     mixtures.size > 0,
     lists_every_tie(phases, mixtures, alloy)
   claim describes(phases, mixtures, alloy)
-
-  prove every mixture in mixtures {
-    can_be_made_from(phases, recipe_of(phases, mixture), alloy)
-  } by {
-    prove recipe_of(phases, mixture).has_same_phases(recipe_of(phases, mixture))
-  }
 
   ties_carry_over(phases, mixtures, alloy, alloy)
 }

@@ -7,12 +7,6 @@ proof fn atoms_add_up(addition: Addition, share: Fraction) {
     == share.denominator.value() * total_value(addition.host)
 
   (host, rest) = (addition.host, share.denominator.value() - share.numerator.value())
-  sum_scaled(
-    range_list(0, host.size),
-    rest,
-    at => value_at(host, at),
-    at => rest * value_at(host, at),
-  )
   sum_differs_at(
     range_list(0, host.size),
     addition.element,
@@ -42,8 +36,6 @@ proof fn alloys_mix(
   prove every at in 0..inside.alloy.size {
     inside.batches * inside.alloy[at]
       == inside.of_first * addition.atoms_at(from)[at] + inside.of_last * addition.atoms_at(to)[at]
-  } by {
-    cases at == addition.element
   }
 }
 
@@ -65,7 +57,6 @@ proof fn point_holds(addition: Addition, stage: Stage, phases: [Phase]) {
     has_every_tie(stage, phases)
   claim addition.passes_through(stage, phases)
 
-  prove stage.has(stage.from)
   prove every share: Fraction {
     if stage.has(share) { describes(phases, stage.mixtures, addition.atoms_at(share)) }
   } by {
@@ -164,13 +155,7 @@ pub proof fn some_stage_has(stages: [Stage], share: Fraction, first: Int, last: 
   decreases last
   claim any at in first..last + 1 { stages[at].has(share) }
 
-  if not stages[last].starts_by(share) {
-    prove first < last and stages[last - 1].to == stages[last].from
-    prove stages[last - 1].is_point() != stages[last].is_point()
-    some_stage_has(stages, share, first, last - 1)
-  } else {
-    prove stages[last].has(share)
-  }
+  if not stages[last].starts_by(share) { some_stage_has(stages, share, first, last - 1) }
 }
 
 pub proof fn stages_are_in_order(stages: [Stage], share: Fraction, first: Int, at: Int, last: Int) {
@@ -180,11 +165,9 @@ pub proof fn stages_are_in_order(stages: [Stage], share: Fraction, first: Int, a
 
   if first < at {
     stages_are_in_order(stages, share, first + 1, at, last)
-    prove stages[first].to == stages[first + 1].from
     if not stages[first].is_point() { gaps_add_up(stages[first].from, stages[first].to, share) }
   } else if at < last {
     stages_are_in_order(stages, share, first, at, last - 1)
-    prove stages[last - 1].to == stages[last].from
     if not stages[last].is_point() { gaps_add_up(share, stages[last].from, stages[last].to) }
   }
 }
@@ -196,9 +179,6 @@ proof fn gaps_add_up(low: Fraction, between: Fraction, high: Fraction) {
   prove between.denominator.value() * low.gap_to(high)
     == high.denominator.value() * low.gap_to(between)
       + low.denominator.value() * between.gap_to(high)
-
-  mul_monotonic(1, high.denominator.value(), low.gap_to(between))
-  mul_monotonic(1, low.denominator.value(), between.gap_to(high))
 }
 
 // The stages hold just the addition's shares.

@@ -194,9 +194,7 @@ pub proof fn put_keeps_right(
     }
   }
 
-  prove before.rebuilds(phases, phases[phase].atoms)
   prove every atoms: Atoms { after.rebuilds(phases, atoms) } by {
-    prove before.rebuilds(phases, atoms)
     prove every element in 0..after.slots.size {
       range_list(0, after.slots.size)
           .sum(at => after.amount(at, atoms) * after.slot_atoms(phases, at, element))
@@ -278,7 +276,6 @@ proof fn parts_match_slots(basis: Basis, phases: [Phase], amounts: [Integer], en
     parts_match_slots(basis, phases, amounts, end - 1)
     if basis.slots[end - 1] is some(phase) {
       prove basis.amount(end - 1, phases[phase].atoms) == basis.scale.value()
-      prove every slot in 0..end - 1 { basis.slots[slot] != phase }
     }
   }
 }
@@ -327,19 +324,11 @@ pub proof fn parts_add_up(
 
   unsorted = basis.parts_before(basis.slots.size, amounts)
   parts_match_slots(basis, phases, amounts, basis.slots.size)
-  prove every phase in 0..phases.size { units_in(parts, phase) == units_in(unsorted, phase) } by {
-    permutation_sum(parts, unsorted, part => if part.phase == phase {
-      part.units.value()
-    } else {
-      0
-    })
-  }
+  prove every phase in 0..phases.size { units_in(parts, phase) == units_in(unsorted, phase) }
 
-  prove made.units == units_by_phase(phases, unsorted)
   prove every element in 0..atoms.size {
     weigh(made.units, contents(phases, element)) == basis.scale.value() * value_at(atoms, element)
   } by {
-    unfold basis.rebuilds(phases, atoms)
     recipe.parts_hold(phases, unsorted, element)
     parts_hold_slots(basis, phases, amounts, atoms, element, basis.slots.size)
   }
@@ -362,10 +351,6 @@ pub proof fn own_phases_suffice(
     if held is none { value_at(amounts, slot) == 0 }
   } by {
     row = basis.inverse[slot]
-    prove every phase in 0..phases.size {
-      not made.has(phase) or basis.amount(slot, phases[phase].atoms) == 0
-    }
-
     recipe.weighs_nothing(made.units, plane.products(phases, row))
     plane.products_add_up(phases, row, made, values(atoms))
     plane.dot_is_weight(row, atoms)

@@ -22,7 +22,6 @@ proof fn intervals_match_runs(
       if stage.has(share) { not covers(runs, at) }
     } by {
       prove every each, run in runs { not (run.first <= at <= run.last) } by {
-        prove not intervals[each].has(share)
         stages_are_in_order(stages, share, run.first, at, run.last)
       }
     }
@@ -42,8 +41,6 @@ proof fn mixtures_show_brittleness(phases: [Phase], mixtures: [Mixture], alloy: 
     } else {
       can_be_ductile(phases, alloy)
     }
-  } by {
-    prove can_settle_into(phases, recipe_of(phases, mixture), alloy)
   }
 
   prove every lowest: Recipe {
@@ -52,9 +49,6 @@ proof fn mixtures_show_brittleness(phases: [Phase], mixtures: [Mixture], alloy: 
         has_brittle_phase(phases, recipe_of(phases, mixture)) == has_brittle_phase(phases, lowest)
       }
     }
-  } by {
-    prove accounts_for(phases, mixtures, lowest)
-    cases has_brittle_phase(phases, lowest)
   }
 }
 

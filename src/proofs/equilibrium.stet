@@ -86,17 +86,7 @@ proof fn final_amounts_are_only_ones(
   parts_add_up(basis, phases, amounts, alloy, mixture.parts)
   reaction = recipe.difference(found, made)
   recipe.combination_adds_up(phases, made.batches, found, -found.batches, made, values(alloy))
-  if has_same_proportions(found, made) {
-    prove every part in mixture.parts { part.units.value() > 0 } by {
-      prove part.phase < phases.size and made.has(part.phase)
-      recipe.same_sign(
-        made.batches,
-        item(found.units, part.phase),
-        found.batches,
-        item(made.units, part.phase),
-      )
-    }
-  } else {
+  if not has_same_proportions(found, made) {
     prove every phase in 0..phases.size {
       item(reaction.units, phase)
         == item(found.units, phase) * made.batches - item(made.units, phase) * found.batches
@@ -156,14 +146,6 @@ spec fn leaves_only(
   }
 }
 
-proof fn rest_are_among(candidates: [Size], at: Int, phases: [Phase]) {
-  require 0 <= at < candidates.size
-  claim every phase in 0..phases.size {
-    is_among(phase, candidates[at..])
-      == (phase == candidates[at] or is_among(phase, candidates[at + 1..]))
-  }
-}
-
 proof fn dependent_phase_is_done(
   basis: Basis,
   used: [Integer],
@@ -181,7 +163,6 @@ proof fn dependent_phase_is_done(
   require leaves_only(candidates[at..], mixtures, basis, candidates, phases, alloy)
   claim leaves_only(candidates[at + 1..], mixtures, basis, candidates, phases, alloy)
 
-  rest_are_among(candidates, at, phases)
   prove every made: Recipe {
     if is_completion(made, basis, candidates[at..], phases, alloy) {
       is_blend(phases, made, values(alloy))
@@ -210,27 +191,6 @@ proof fn tried_phase_is_done(
   require has_every_completion(more, larger, candidates[at + 1..], phases, alloy)
   require leaves_only(candidates[at..], mixtures, basis, candidates, phases, alloy)
   claim leaves_only(candidates[at + 1..], mixtures + more, basis, candidates, phases, alloy)
-
-  rest_are_among(candidates, at, phases)
-  prove larger.slots[slot] == candidates[at]
-  prove every phase in 0..phases.size {
-    larger.holds(phase) == (phase == candidates[at] or basis.holds(phase))
-  }
-
-  prove every made: Recipe {
-    if is_completion(made, basis, candidates[at..], phases, alloy) {
-      is_completion(made, larger, candidates[at + 1..], phases, alloy)
-        or is_completion(made, basis, candidates[at + 1..], phases, alloy)
-    }
-  } by {
-    cases made.has(candidates[at])
-  }
-
-  prove every made: Recipe {
-    if is_listed(phases, mixtures, made) or is_listed(phases, more, made) {
-      is_listed(phases, mixtures + more, made)
-    }
-  }
 }
 
 proof fn none_is_left(

@@ -125,8 +125,6 @@ pub proof fn products_add_up(phases: [Phase], weights: [Integer], made: Recipe, 
     element => item(alloy, element) * item(values(weights), element),
     element => made.batches * (item(alloy, element) * item(values(weights), element)),
   )
-  unfold weigh(made.units, products(phases, weights))
-  unfold weigh(alloy, values(weights))
 }
 
 spec fn cell(phases: [Phase], weights: [Integer], made: Recipe, at: Int, element: Int) -> Int {
@@ -170,13 +168,6 @@ proof fn mixture_touches(plane: Plane, phases: [Phase], mixture: Mixture, alloy:
   } by {
     excess_is_height(plane, phases, lowest, other, values(alloy))
   }
-
-  prove every other: Recipe {
-    if other.is_lowest(phases, values(alloy)) { plane.has_all_of(phases, other) }
-  } by {
-    prove lowest.excess_over(other, energies(phases)) >= 0
-    excess_is_height(plane, phases, lowest, other, values(alloy))
-  }
 }
 
 proof fn excess_is_height(
@@ -196,10 +187,6 @@ proof fn excess_is_height(
   claim excess > 0 or plane.has_all_of(phases, other)
 
   recipe_is_above(plane, phases, other, alloy)
-  above = plane.scale.value() * weigh(other.units, energies(phases))
-    - other.batches * weigh(alloy, values(plane.potentials))
-  prove plane.scale.value() * excess == on_plane.batches * above
-  recipe.same_sign(plane.scale.value(), excess, on_plane.batches, above)
 }
 
 pub proof fn nothing_is_beyond(wall: Plane, phases: [Phase], alloy: [Int]) {

@@ -73,15 +73,11 @@ pub proof fn no_term_exceeds(units: [Int], per_unit: [Int]) {
   require every at in 0..units.size { units[at] * item(per_unit, at) >= 0 }
   claim weigh(units, per_unit) >= 0
   claim every at in 0..units.size { units[at] * item(per_unit, at) <= weigh(units, per_unit) }
-
-  unfold weigh(units, per_unit)
 }
 
 pub proof fn weighs_nothing(units: [Int], per_unit: [Int]) {
   require every at in 0..units.size { units[at] == 0 or item(per_unit, at) == 0 }
   claim weigh(units, per_unit) == 0
-
-  unfold weigh(units, per_unit)
 }
 
 pub proof fn parts_weigh(phases: [Phase], parts: [Part], per_unit: [Int]) {
@@ -193,18 +189,12 @@ pub proof fn has_atoms_of(phases: [Phase], made: Recipe, phase: Int, element: In
   }
 
   no_term_exceeds(made.units, contents(phases, element))
-  prove made.units[phase] * item(contents(phases, element), phase)
-    <= weigh(made.units, contents(phases, element))
 }
 
 // If a/b <= c/d and c/d <= e/f, then a/b <= e/f.
 pub proof fn ratios_chain(a: Int, b: Int, c: Int, d: Int, e: Int, f: Int) {
   require b > 0, d > 0, f > 0, a * d <= c * b, c * f <= e * d
   claim a * f <= e * b
-
-  mul_monotonic(a * d, c * b, f)
-  mul_monotonic(c * f, e * d, b)
-  prove (a * f) * d <= (e * b) * d
 }
 
 // A mixture has just the phases that its parts name, apart from any that it has none of.
@@ -214,21 +204,4 @@ pub proof fn units_are_parts(phases: [Phase], mixture: Mixture) {
     recipe_of(phases, mixture).has(phase)
       == any part in mixture.parts { part.phase == phase and part.units.value() > 0 }
   }
-
-  prove every phase in 0..phases.size {
-    (units_in(mixture.parts, phase) != 0)
-      == any part in mixture.parts { part.phase == phase and part.units.value() > 0 }
-  } by {
-    some_part_has(mixture.parts, phase)
-  }
-}
-
-proof fn some_part_has(parts: [Part], phase: Int) {
-  require every part in parts { part.units.value() >= 0 }
-  decreases parts.size
-  claim units_in(parts, phase) >= 0
-  claim (units_in(parts, phase) > 0)
-    == any part in parts { part.phase == phase and part.units.value() > 0 }
-
-  if parts.size > 0 { some_part_has(parts[..parts.size - 1], phase) }
 }

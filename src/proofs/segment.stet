@@ -55,23 +55,15 @@ pub proof fn ends_make_inside(
     batches: at_first.batches * at_last.batches * inside.batches,
   }
 
-  prove a > 0 and b > 0 and mixed.batches > 0
   prove every element in 0..inside.alloy.size {
     weigh(mixed.units, contents(phases, element)) == mixed.batches * inside.alloy[element]
   } by {
     recipe.weights_combine(a, at_first, b, at_last, contents(phases, element))
-    prove inside.batches * inside.alloy[element]
-      == inside.of_first * first[element] + inside.of_last * last[element]
   }
 
   prove every phase in 0..phases.size {
     mixed.units[phase] >= 0 and mixed.has(phase) == made.has(phase)
-  } by {
-    mul_monotonic(1, a, at_first.units[phase])
-    mul_monotonic(1, b, at_last.units[phase])
   }
-
-  prove mixed.makes(phases, inside.alloy) and mixed.has_same_phases(made)
 }
 
 proof fn inside_is_beyond(
@@ -106,6 +98,5 @@ proof fn inside_is_beyond(
   )
   prove inside.batches * weigh(inside.alloy, weights)
     == inside.of_first * at_first + inside.of_last * at_last
-  prove inside.of_first * at_first + inside.of_last * at_last > 0
   plane.nothing_is_beyond(wall, phases, inside.alloy)
 }

@@ -31,17 +31,13 @@ proof fn nudge_works(
   step = difference(end, start)
   times = end.batches * start.units.sum() + 1
   recipe.combination_adds_up(phases, start.batches, end, -end.batches, start, other_alloy)
-  prove step.batches == 0 and step.adds_up(phases, alloy)
   recipe.combination_adds_up(phases, times, made, 1, step, alloy)
   recipe.weights_combine(start.batches, end, -end.batches, start, costs)
   recipe.weights_combine(times, made, 1, step, costs)
-  prove start.units.sum() >= 0 and times > 0
   prove every phase in 0..phases.size { moved.units[phase] >= 0 } by {
     prove start.units[phase] <= start.units.sum()
-    mul_monotonic(start.units[phase], start.units.sum(), end.batches)
     mul_nonnegative(start.batches, end.units[phase])
     prove step.units[phase] == start.batches * end.units[phase] - end.batches * start.units[phase]
-    if made.has(phase) { mul_monotonic(1, made.units[phase], times) }
   }
 }
 
@@ -61,9 +57,6 @@ proof fn same_phases_are_lowest(
     if other.makes(phases, other_alloy) { other.excess_over(moved, energies(phases)) >= 0 }
   } by {
     nudge_works(phases, lowest, alloy, moved, other, other_alloy, energies(phases))
-    excess = nudged(lowest, moved, other).excess_over(lowest, energies(phases))
-    prove excess >= 0
-    recipe.same_sign(1, excess, lowest.batches, other.excess_over(moved, energies(phases)))
   }
 }
 
@@ -170,14 +163,12 @@ proof fn reaction_removes_a_phase(
   recipe.weights_combine(times, made, steps, reaction, costs)
   prove every phase in 0..phases.size { rest.units[phase] >= 0 } by {
     prove rest.units[phase] == times * made.units[phase] + steps * reaction.units[phase]
-    cases item(uses, phase) > 0
   }
 
   prove rest.has_only_phases_of(made) and not rest.has(gone)
   fewer_phases(rest, made, gone, phases.size)
   prove rest.excess_over(best, costs)
     == times * made.excess_over(best, costs) + steps * best.batches * weigh(reaction.units, costs)
-  mul_nonnegative(steps * best.batches, -weigh(reaction.units, costs))
 }
 
 // Returns the reaction in the direction that doesn't raise the cost.
@@ -198,9 +189,6 @@ proof fn downhill_is_reaction(
 
   recipe.combination_adds_up(phases, -1, reaction, 0, reaction, alloy)
   recipe.weights_combine(-1, reaction, 0, reaction, costs)
-  prove every phase in 0..phases.size {
-    downhill(reaction, costs).has(phase) == reaction.has(phase)
-  }
 }
 
 proof fn same_proportions_cost_the_same(first: Recipe, second: Recipe, best: Recipe, costs: [Int]) {
@@ -210,15 +198,8 @@ proof fn same_proportions_cost_the_same(first: Recipe, second: Recipe, best: Rec
 
   recipe.weights_combine(second.batches, first, -first.batches, second, costs)
   recipe.weighs_nothing(difference(first, second).units, costs)
-  prove second.batches * weigh(first.units, costs) == first.batches * weigh(second.units, costs)
   prove second.batches * first.excess_over(best, costs)
     == first.batches * second.excess_over(best, costs)
-  recipe.same_sign(
-    second.batches,
-    first.excess_over(best, costs),
-    first.batches,
-    second.excess_over(best, costs),
-  )
 }
 
 // If no listed mixture costs less than `best`, no lowest recipe does.
@@ -240,7 +221,6 @@ proof fn no_blend_costs_less(
       is some(listed) {
     same_proportions_cost_the_same(recipe_of(phases, listed), made, best, costs)
   } else {
-    prove is_blend(phases, made, alloy)
     prove every reaction: Recipe {
       if is_reaction_in(phases, reaction, made, alloy) { made.excess_over(best, costs) >= 0 }
     } by {
@@ -269,8 +249,6 @@ proof fn none_is_cheaper(phases: [Phase], mixtures: [Mixture], alloy: [Int], cos
   claim 0 <= best < mixtures.size and every mixture in mixtures {
     recipe_of(phases, mixture).excess_over(recipe_of(phases, mixtures[best]), costs) >= 0
   }
-
-  prove every at in 0..mixtures.size { item(mixtures.map(each => each.batches.value()), at) > 0 }
 }
 
 // The phases of the cheapest mixture for one alloy are still the cheapest for the other.
@@ -294,17 +272,9 @@ proof fn cheapest_stays_cheapest(
 
   back = nudged(best, moved, lowest)
   nudge_works(phases, best, alloy, moved, lowest, other_alloy, energies(phases))
-  prove moved.excess_over(lowest, energies(phases)) >= 0
-  recipe.same_sign(
-    1,
-    back.excess_over(best, energies(phases)),
-    best.batches,
-    lowest.excess_over(moved, energies(phases)),
-  )
   as_low_is_lowest(phases, best, back, alloy)
   no_blend_costs_less(phases, mixtures, alloy, best, costs, back)
   nudge_works(phases, best, alloy, moved, lowest, other_alloy, costs)
-  recipe.same_sign(1, back.excess_over(best, costs), best.batches, lowest.excess_over(moved, costs))
 }
 
 proof fn as_low_is_lowest(phases: [Phase], lowest: Recipe, made: Recipe, alloy: [Int]) {
@@ -316,7 +286,6 @@ proof fn as_low_is_lowest(phases: [Phase], lowest: Recipe, made: Recipe, alloy: 
   prove every other: Recipe {
     if other.makes(phases, alloy) { other.excess_over(made, energies(phases)) >= 0 }
   } by {
-    prove other.excess_over(lowest, energies(phases)) >= 0
     recipe.ratios_chain(
       weigh(made.units, energies(phases)),
       made.batches,
@@ -358,11 +327,7 @@ proof fn some_mixture_is_within(
     cheapest_stays_cheapest(phases, mixtures, alloy, costs, best, moved, lowest, other_alloy)
     recipe.no_term_exceeds(moved.units, costs)
     prove weigh(moved.units, costs) <= 0
-    prove every phase in 0..phases.size { moved.units[phase] * item(costs, phase) <= 0 }
-    prove moved.has_only_phases_of(lowest)
   }
-
-  prove best.has_only_phases_of(lowest)
 }
 
 // Pay for having the phase. The cheapest mixture then has it.
@@ -395,6 +360,4 @@ proof fn some_mixture_has(
     cheapest_stays_cheapest(phases, mixtures, alloy, costs, best, moved, lowest, other_alloy)
     if not moved.has(phase) { recipe.weighs_nothing(moved.units, costs) }
   }
-
-  prove best.has(phase)
 }
