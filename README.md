@@ -65,21 +65,40 @@ listed: if dozens of four-element phases all have the same energy, the report ca
 a gigabyte of memory or more.
 
 ## How far to trust it
-**Checked on every run, by a check that's proved sufficient.** If the check failed, the program would
-stop without printing. That it always passes is only tested.
+The proofs start from the phases and the alloy as they were read, and stop before the report is put
+into words. They assume that the arithmetic of Stet's `big` library is right.
+
+**Checked on every run, by a check that's proved sufficient.** If a check failed, the program would
+stop without printing a report. That it always finishes, and that the checks always pass, is only
+tested.
 - Each mixture holds exactly the alloy's amount of each element, and no negative amount of a phase.
 - No mixture of the phases has a lower energy.
 - If it finds no mixture, there's none.
+- An addition's points and ranges run from the starting alloy to the pure element, with no gap.
+- No point is missed. At every share in a range, the alloy can settle into each set of phases that's
+  listed. Whatever it settles into has all of one of those sets, and no phase that's in none of them.
+  If a range has no mixture, then no share in it has one.
 
-In an addition, that covers each point and the middle of each range.
-
-**Proved.**
+**Proved, of every run that passes those checks.**
+- Every tie is found, for the alloy, at each point and in each verdict. Any lowest mixture that isn't
+  listed is a blend of others, or in a verdict, the phase itself.
 - A phase is judged unstable only with a mixture of the same composition and a lower energy. If it's
   judged stable, there's no such mixture.
-- A point or range counts as free just when mixtures were found for it, and none has a brittle phase.
+- A phase appears at a point just if it can't form in the range before, and can at the point or in
+  the range after. Vanishing is the reverse. At the start and the end, the point stands in for the
+  range that it lacks.
+- No brittle phase can form at any share in a free range, including an end that belongs to it.
+- The free ranges hold just the shares where something forms and nothing brittle can. The uncertain
+  ones hold just those where the alloy can settle both with a brittle phase and without one.
 
-**Only tested.**
-- That every tie and every point is found, which the free ranges depend on. Both are compared with a
-  model that tries every set of phases, on small generated tables.
-- Reading the table and the alloy, leaving out phases with other elements, and turning the checked
-  amounts into the printed report.
+**Only tested.** The whole printed report is compared with that of a model which tries every set of
+phases. The drawn tables have up to 22 rows and six elements, with counts of up to 10, and many ties.
+Larger tables and longer numbers have a few fixed tests.
+- Reading the table and the alloy, and leaving out phases with other elements.
+- That no tie is listed twice, that no blend is listed, and that a phase is only said to tie if it does.
+- That something changes at each point between the start and the end.
+- Turning the checked amounts into proportions and energies per atom, and all of the wording: the name
+  beside each proportion, `<` or `<=`, and writing each number exactly.
+
+The words that the claims use are defined in [src/recipe.stet](src/recipe.stet) and
+[src/ties.stet](src/ties.stet), and `stet prove --list-claims` lists the claims.
