@@ -77,7 +77,7 @@ pub data Stage { from: Fraction, to: Fraction, alloy: Atoms, mixtures: List<Mixt
 pub fn Stage.is_point(self) -> Bool { @from == @to }
 
 pub spec fn Stage.has(self, share: Fraction) -> Bool {
-  if @is_point() {
+  if @from == @to {
     @from.gap_to(share) == 0
   } else {
     @from.gap_to(share) > 0 and share.gap_to(@to) > 0
@@ -104,7 +104,7 @@ pub spec fn Addition.passes_through(self, stage: Stage, phases: [Phase]) -> Bool
 pub spec fn are_joined(stages: [Stage]) -> Bool {
   stages.size % 2 == 1
     and every at, stage in stages {
-      if at % 2 == 0 { stage.is_point() } else { stage.from.gap_to(stage.to) > 0 }
+      if at % 2 == 0 { stage.from == stage.to } else { stage.from.gap_to(stage.to) > 0 }
     }
     and every at in 1..stages.size { stages[at - 1].to == stages[at].from }
 }

@@ -143,11 +143,11 @@ pub spec fn is_within(stages: [Stage], share: Fraction, first: Int, last: Int) -
 }
 
 pub spec fn Stage.starts_by(self, share: Fraction) -> Bool {
-  @from.gap_to(share) > 0 or (@is_point() and @from.gap_to(share) == 0)
+  @from.gap_to(share) > 0 or (@from == @to and @from.gap_to(share) == 0)
 }
 
 pub spec fn Stage.lasts_until(self, share: Fraction) -> Bool {
-  share.gap_to(@to) > 0 or (@is_point() and share.gap_to(@to) == 0)
+  share.gap_to(@to) > 0 or (@from == @to and share.gap_to(@to) == 0)
 }
 
 pub proof fn some_stage_has(stages: [Stage], share: Fraction, first: Int, last: Int) {

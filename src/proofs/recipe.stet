@@ -131,11 +131,6 @@ pub proof fn mixture_is_recipe(phases: [Phase], mixture: Mixture, alloy: [Intege
   }
 }
 
-pub proof fn same_sign(a: Int, x: Int, b: Int, y: Int) {
-  require a > 0, b > 0, a * x == b * y
-  claim (x > 0) == (y > 0) and (x < 0) == (y < 0)
-}
-
 pub proof fn combination_adds_up(
   phases: [Phase],
   a: Int,
