@@ -358,6 +358,15 @@ proof fn some_mixture_has(
     if moved.makes(phases, other_alloy) and moved.has_same_phases(best) { best.has(phase) }
   } by {
     cheapest_stays_cheapest(phases, mixtures, alloy, costs, best, moved, lowest, other_alloy)
+
+    // It costs no more than the recipe, whose cost is negative.
+    prove weigh(moved.units, costs) < 0 by {
+      mul_monotonic(weigh(lowest.units, costs), -1, moved.batches)
+      if weigh(moved.units, costs) >= 0 {
+        mul_nonnegative(weigh(moved.units, costs), lowest.batches)
+      }
+    }
+
     if not moved.has(phase) { recipe.weighs_nothing(moved.units, costs) }
   }
 }
