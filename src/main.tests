@@ -162,6 +162,36 @@ test "shows where an addition leaves the table's reach" with scenarios {
   })
 }
 
+test "a phase that runs out at a point and forms again vanishes and then appears" with scenarios {
+  with_tool(() => {
+    write_file(
+      "ternary",
+      """
+        phase,energy_per_atom,brittle,A,B,C
+        A,0,yes,1,,
+        B,0,no,,1,
+        C,0,no,,,1
+        ABC,-1,no,1,1,1
+        AB2C6,-0.9,no,1,2,6
+        """,
+    )
+    expect section("ternary A=1 B=1 --add C", 2).lines()[4..9].map(line => line.trim()) == [
+      "A [brittle] + B + ABC",
+      "At C 1/3 (~33.33%): A [brittle] vanishes, B vanishes, A [brittle] appears, AB2C6 appears",
+      "ABC 100%",
+      "Then",
+      "A [brittle] + ABC + AB2C6",
+    ]
+  })
+}
+
+test "a phase that forms only at a point appears and then vanishes" with scenarios {
+  with_tool(() => {
+    write_file("lone", "phase,energy_per_atom,brittle,A,B\nX,0,no,7,3")
+    expect section("lone A=1 --add B", 2).lines()[5] == "  At B 30%: X appears, X vanishes"
+  })
+}
+
 test "lists the ranges that are free of brittle phases" with scenarios {
   with_tool(() => {
     expect section("plain A=1 --add B", 3) == """
