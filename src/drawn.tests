@@ -32,6 +32,25 @@ pub fn Question.drawn(seed: u64) -> Question {
   Question { element_count, phases, amounts, added }
 }
 
+// Changes the alloy so that the addition passes exactly through a compound, if there's one to aim
+// at. Several phases run out together there, which an alloy drawn at random seldom shows.
+pub fn Question.aimed_at_compound(self, seed: u64) -> Question {
+  added = @added else panic("the question has an addition")
+  var hosts = List<List<(Size, Int)>>()
+  for phase in @phases {
+    var host = List<(Size, Int)>()
+    for element, count in phase.atoms {
+      if element == added or count.is_zero() { continue }
+      host.push((element, count.to_int() else panic("the counts are small")))
+    }
+
+    if 2 <= host.size <= 4 and not phase.atoms[added].is_zero() { hosts.push(host) }
+  }
+
+  var rng = random.new(seed)
+  Question { ..self, amounts: rng.choice(hosts) else @amounts }
+}
+
 // Returns how many atoms the alloy has of each of the table's elements.
 pub fn Question.counts(self) -> List<Int> {
   var counts = List.filled(@element_count, 0)

@@ -323,3 +323,46 @@ test "the drawn questions reach every kind of line, with both options" with scen
     expect reports.contains(words)
   }
 }
+
+// Returns the drawn phases that a part of a report names.
+fn phases_named(text: Str) -> Set<Text> {
+  var names = Set<Text>()
+  for word in text.words() {
+    if word.starts_with("P") { names.add(word) }
+  }
+
+  names
+}
+
+// Follows an addition as a reader would, by keeping a list of the phases that are there.
+fn expect_events_explain_phases(course: Str) {
+  expect course.starts_with("Adding ")
+  var present = Set<Text>()
+  for point in course.split_text("\n  At ").list()[1..] {
+    (title, some(rest)) = point.cut('\n') else panic("a point has lines under it")
+    (_, some(events)) = title.cut_text(": ") else panic("a point has events")
+    (here, after) = rest.cut_text("\n  Then\n")
+    if events.starts_with("start") { present = phases_named(here) }
+
+    var has_reached_point = present == phases_named(here)
+    for event in events.split_text(", ") {
+      name = event.cut(' ').0
+      if event.ends_with(" appears") { expect present.add(name) }
+      if event.ends_with(" vanishes") { expect present.swap_remove(name) }
+      if present == phases_named(here) { has_reached_point = true }
+    }
+
+    expect has_reached_point
+    expect present == phases_named(after else here)
+  }
+}
+
+test "the events lead to each point's phases, and on to the next range's" (seed: u64)
+    with scenarios {
+  set_time_limit(120s)
+  question = Question.drawn(seed).aimed_at_compound(seed)
+  with_tool(() => {
+    write_file("drawn", question.table_text(seed))
+    expect_events_explain_phases(section("drawn {question.arguments(seed)}", 2))
+  })
+}
