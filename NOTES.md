@@ -21,6 +21,9 @@
 ## Other rules
 - In a tie, a phase appears when the first tied mixture has it, and vanishes when the last loses it.
   A point where only the choice of mixtures changes is reported too.
+- A point's events are in order: those on reaching it, and then those on leaving it. So a phase that
+  runs out there and forms again vanishes and then appears, and one that forms only there appears and
+  then vanishes.
 - A phase that ties with other mixtures is called stable, and they're listed.
 - Pure elements aren't assumed. A composition that the table can't make is reported as that, and
   isn't called free of brittle phases. An addition is followed even if it starts from one.

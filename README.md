@@ -84,9 +84,8 @@ tested.
   listed is a blend of others, or in a verdict, the phase itself.
 - A phase is judged unstable only with a mixture of the same composition and a lower energy. If it's
   judged stable, there's no such mixture.
-- A phase appears at a point just if it can't form in the range before, and can at the point or in
-  the range after. Vanishing is the reverse. At the start and the end, the point stands in for the
-  range that it lacks.
+- A phase appears at a point just if it can form there and not in the range before, or in the range
+  after and not there. Vanishing is the reverse.
 - No brittle phase can form at any share in a free range, including an end that belongs to it.
 - The free ranges hold just the shares where something forms and nothing brittle can. The uncertain
   ones hold just those where the alloy can settle both with a brittle phase and without one.

@@ -238,8 +238,16 @@ fn Addition.limits_of_answer(self, phases: [Phase], share: Fraction) -> List<Fra
   boundaries.filter_map(weights => @zero_of(weights))
 }
 
-// The phases that appear and vanish at a point. A phase is present if any tied mixture has it.
+// The phases that appear and vanish from one stage to the next. A phase is present if any tied
+// mixture has it.
 pub data Change { appearing: List<Size>, vanishing: List<Size> }
+
+pub spec fn Change.is_between(self, earlier: Stage, later: Stage) -> Bool {
+  every phase: Size {
+    @appearing.has(phase) == (later.lists(phase) and not earlier.lists(phase))
+      and @vanishing.has(phase) == (earlier.lists(phase) and not later.lists(phase))
+  }
+}
 
 pub spec fn Stage.lists(self, phase: Size) -> Bool {
   any mixture in @mixtures {
@@ -266,32 +274,29 @@ pub proof fn stage_lists_what_forms(
   }
 }
 
-pub fn change_at(stages: [Stage], point: Size) -> Change {
+// Returns the change on reaching a point, and then the change on leaving it. A phase is in both if
+// it runs out there and forms again, or if it forms only there.
+pub fn changes_at(stages: [Stage], point: Size) -> [Change; 2] {
   require point < stages.size
 
   // At either end of the addition, the point stands in for the range that it doesn't have.
-  spec before = stages[max(point - 1, 0)]
-  spec after = stages[min(point + 1, stages.size - 1)]
-  claim every phase: Size {
-    result.appearing.has(phase)
-      == (not before.lists(phase) and (stages[point].lists(phase) or after.lists(phase)))
-  }
+  claim result[0].is_between(stages[max(point - 1, 0)], stages[point])
+  claim result[1].is_between(stages[point], stages[min(point + 1, stages.size - 1)])
 
-  claim every phase: Size {
-    result.vanishing.has(phase)
-      == ((before.lists(phase) or stages[point].lists(phase)) and not after.lists(phase))
-  }
+  here = stages[point]
+  [
+    change_between(stages.get(point - 1) else here, here),
+    change_between(here, stages.get(point + 1) else here),
+  ]
+}
 
-  earlier = stages[max(point - 1, 0)].phases()
-  later = stages[min(point + 1, stages.size - 1)].phases()
-  involved = earlier.union(stages[point].phases()).union(later).keys().sorted()
-  prove every phase: Size {
-    involved.has(phase) == (before.lists(phase) or stages[point].lists(phase) or after.lists(phase))
-  }
+fn change_between(earlier: Stage, later: Stage) -> Change {
+  claim result.is_between(earlier, later)
 
+  (before, after) = (earlier.phases(), later.phases())
   Change {
-    appearing: involved.filter(phase => not earlier.has(phase)),
-    vanishing: involved.filter(phase => not later.has(phase)),
+    appearing: after.difference(before).keys().sorted(),
+    vanishing: before.difference(after).keys().sorted(),
   }
 }
 

@@ -24,8 +24,9 @@ test "the one point that can be reached is found" {
 test "a phase that exists at one point both appears and vanishes there" {
   addition = Addition.of(atoms_of([1, 0]), 1) else panic("there's another element")
   stages = addition.stages([phase_of("X", [7, 3], 0)])
-  expect change_at(stages, 2) == Change { appearing: [0], vanishing: [0] }
-  expect change_at(stages, each(0, 4)) == Change { appearing: [], vanishing: [] }
+  expect changes_at(stages, 2)
+    == [Change { appearing: [0], vanishing: [] }, Change { appearing: [], vanishing: [0] }]
+  expect changes_at(stages, each(0, 4))[each(0, 1)] == Change { appearing: [], vanishing: [] }
 }
 
 test "a range too narrow for any sampling is found" {

@@ -305,6 +305,11 @@ test "prints the model's points and ranges" (seed: u64, spelling: u64) with scen
   expect_model_report(Question.drawn(seed), spelling, false)
 }
 
+test "prints the model's points and ranges through a compound" (seed: u64) with scenarios {
+  set_time_limit(120s)
+  expect_model_report(Question.drawn(seed).aimed_at_compound(seed), seed, false)
+}
+
 test "the drawn questions reach every kind of line, with both options" with scenarios {
   set_time_limit(120s)
   var reports = ""

@@ -213,14 +213,18 @@ fn pieces_of(question: Question, element: Size) -> List<Piece> {
 fn events(pieces: [Piece], at: Int, phases: [Phase]) -> Text {
   here = pieces[at]
   (before, after) = (pieces.get(at - 1) else here, pieces.get(at + 1) else here)
-  var vanishing = List<Text>(), appearing = List<Text>()
-  for phase in 0..phases.size {
-    (was, is_now, will_be) = (before.has(phase), here.has(phase), after.has(phase))
-    if (was or is_now) and not will_be { vanishing.push("{label(phases[phase])} vanishes") }
-    if (is_now or will_be) and not was { appearing.push("{label(phases[phase])} appears") }
+  var told = List<Text>()
+  for (having, lacking, verb) in [
+    (before, here, "vanishes"),
+    (here, before, "appears"),
+    (here, after, "vanishes"),
+    (after, here, "appears"),
+  ] {
+    for position, phase in phases {
+      if having.has(position) and not lacking.has(position) { told.push("{label(phase)} {verb}") }
+    }
   }
 
-  var told = vanishing + appearing
   if at == 0 { told.insert(0, "start") }
   if at == pieces.size - 1 { told.push("end") }
   if told.is_empty() { "the tied mixtures change" } else { told.join(", ") }

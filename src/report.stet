@@ -1,5 +1,5 @@
 // Puts the answers into words. Each public function returns one section, with no final newline.
-import ./addition { Stage, change_at }
+import ./addition { Stage, changes_at }
 import ./alloy { Alloy }
 import ./brittleness { Interval, Ranges }
 import ./mixture { Mixture, Phase, shares }
@@ -67,11 +67,13 @@ pub fn stages_of_addition(phases: [Phase], stages: [Stage], element: Str) -> Tex
 }
 
 fn events(phases: [Phase], stages: [Stage], point: Size) -> List<Text> {
-  change = change_at(stages, point)
   var told = List<Text>()
   if point == 0 { told.push("start") }
-  for phase in change.vanishing { told.push("{label(phases[phase])} vanishes") }
-  for phase in change.appearing { told.push("{label(phases[phase])} appears") }
+  for change in changes_at(stages, point) {
+    for phase in change.vanishing { told.push("{label(phases[phase])} vanishes") }
+    for phase in change.appearing { told.push("{label(phases[phase])} appears") }
+  }
+
   if point == stages.size - 1 { told.push("end") }
   if told.is_empty() { told.push("the tied mixtures change") }
   told
