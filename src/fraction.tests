@@ -13,6 +13,11 @@ test "refuses what isn't a number, or is too long to write out" {
   expect parse(each("", ".", "nan", "1,5", "1/0", "1/-2", "1/2/3", "5%", "1e99999999999")) is none
 }
 
+test "the limit is on the power of ten as it's written" {
+  expect parse("1.5e-5000") is not none
+  expect parse("1.5e5001") is none
+}
+
 test "writes an exact decimal, or else the fraction beside a rough one" {
   expect "{zero} {Fraction.of_ints(100, 1)} {Fraction.of_ints(-1, 64)}" == "0 100 -0.015625"
   expect "{Fraction.of_ints(-2, 3000)}" == "-1/1500 (~-0.0006667)"
