@@ -18,6 +18,13 @@ test "the limit is on the power of ten as it's written" {
   expect parse("1.5e5001") is none
 }
 
+test "a number is read just if its digits and its power are each within the limit" {
+  (digit_count, power) = (each(1, 2, 5000, 5001), each(-5001, -5000, 0, 5000, 5001))
+  (digits, point) = ("7".repeat(digit_count), each(0, 1, digit_count))
+  number = parse("{digits[..point]}.{digits[point..]}e{power}")
+  expect (number is not none) == (digit_count <= 5000 and power.abs() <= 5000)
+}
+
 test "writes an exact decimal, or else the fraction beside a rough one" {
   expect "{zero} {Fraction.of_ints(100, 1)} {Fraction.of_ints(-1, 64)}" == "0 100 -0.015625"
   expect "{Fraction.of_ints(-2, 3000)}" == "-1/1500 (~-0.0006667)"
