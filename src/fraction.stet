@@ -84,12 +84,12 @@ pub fn parse(text: Str) -> Fraction? {
 
 fn parse_decimal(text: Str) -> Fraction? {
   written = try decimal.split(text)
-  scale = written.scale()
 
   // Without this, a slip such as 1e99999999999 would fill the memory.
-  if scale.abs() > big.max_decimal_digits { return none }
+  if written.exponent.abs() > big.max_decimal_digits { return none }
   magnitude = try big.Nat.parse_decimal(written.digits())
   digits = Integer.from_sign_and_magnitude(written.is_negative, magnitude)
+  scale = written.scale()
   Fraction(digits.mul(power_of_ten(max(scale, 0))), power_of_ten(max(-scale, 0)))
 }
 
