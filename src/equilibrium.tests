@@ -47,6 +47,14 @@ test "finds every tie in a larger table" (seed: u64) {
   expect sets_of(settle(phases, alloy).mixtures()) == lowest_sets(phases, alloy)
 }
 
+test "an alloy at the corner of many level phases settles quickly" {
+  set_time_limit(30s)
+  var phases =
+    List.filled_by(512, at => phase_of("P{at}", [1, 1 + at / 64, 1 + at / 8 % 8, 1 + at % 8], 0))
+  phases.push(phase_of("corner", [97, 1, 1, 1], 0))
+  expect settled_sets(phases, [97, 1, 1, 1]) == "[[512]]"
+}
+
 test "the proportions that are reported add up to the alloy and its energy" (sample: Sample) {
   (phases, alloy) = (sample.phases(), sample.alloy())
   for lowest in settle(phases, alloy).mixtures() {
