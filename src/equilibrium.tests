@@ -1,3 +1,4 @@
+import random
 import ./drawn { Question }
 import ./fraction
 import ./mixture { shares }
@@ -53,6 +54,31 @@ test "an alloy at the corner of many level phases settles quickly" {
     List.filled_by(512, at => phase_of("P{at}", [1, 1 + at / 64, 1 + at / 8 % 8, 1 + at % 8], 0))
   phases.push(phase_of("corner", [97, 1, 1, 1], 0))
   expect settled_sets(phases, [97, 1, 1, 1]) == "[[512]]"
+}
+
+test "level phases that can't be in the mixture don't slow the search" (seed: u64) {
+  set_time_limit(120s)
+  var rng = random.new(seed)
+  (element, energy) = (rng.below(4), rng.between(-3, 3))
+  var compositions = List.filled_by(200, _ => {
+    List.filled_by(4, at => if at == element { rng.between(1, 29) } else { rng.between(10, 30) })
+  })
+
+  // The alloy is at a corner, on an edge or on a face. Half of its atoms are of the one element,
+  // and only the phases that it's made from have that much.
+  var alloy = List.filled(4, 0), expected = List<Int>(), place = -1
+  for step in 1..=rng.between(1, 3) {
+    var counts = List.filled(4, 1)
+    counts[element] = 6
+    counts[(element + step) % 4] = 4
+    place = rng.between(place + 1, compositions.size)
+    compositions.insert(place, counts)
+    expected.push(place)
+    for at, count in counts { alloy[at] += count }
+  }
+
+  phases = compositions.map(counts => phase_of("P", counts, energy * counts.sum()))
+  expect settled_sets(phases, alloy) == "[{expected}]"
 }
 
 test "the proportions that are reported add up to the alloy and its energy" (sample: Sample) {
