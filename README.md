@@ -60,9 +60,10 @@ Mixtures that tie exactly are all listed, and any blend of them ties too.
 It exits with 1 if no mixture has the starting alloy's composition, 2 for a bad table or argument,
 and 3 if the output couldn't be written.
 
-A table of 2,000 phases takes about 15 seconds with both options. Ties cost far more, since each is
+A table of 2,000 phases takes about 20 seconds with both options. Ties cost far more, since each is
 listed: if dozens of four-element phases all have the same energy, the report can take minutes and
-a gigabyte of memory or more.
+a gigabyte of memory or more. Even with few ties, 160 such phases can take a minute, depending on the
+order of the rows. It helps to put the pure elements first.
 
 ## How far to trust it
 The proofs start from the phases and the alloy as they were read, and stop before the report is put

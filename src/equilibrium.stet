@@ -2,7 +2,7 @@
 import big { Integer }
 import ./basis { Basis, empty_is_right, own_phases_suffice, parts_add_up, put_keeps_right }
 import ./mixture { Mixture, Phase, are_compositions, has_compositions, value_at }
-import ./plane { Plane, height, is_lowest, is_out_of_reach }
+import ./plane { Plane, dot, dot_value, height, is_lowest, is_out_of_reach }
 import ./recipe { Recipe, item, nothing_makes, recipe_of, units_by_phase, values }
 import ./simplex
 import ./ties {
@@ -117,6 +117,11 @@ fn completions(
     return if mixture.parts.all(part => part.units.sign() > 0) { [mixture] } else { [] }
   }
 
+  // Without this, every set of the candidates would be tried, however few of them make the alloy.
+  if has_many_sets(basis, candidates) and is_dead_end(basis, candidates, phases, alloy) {
+    return []
+  }
+
   var mixtures = List<Mixture>()
   for at, phase in candidates {
     // Whatever hasn't been found yet needs none of the candidates that have been tried.
@@ -138,4 +143,41 @@ fn completions(
 
   proof none_is_left(basis, amounts, candidates, mixtures, phases, alloy)
   mixtures
+}
+
+// With one slot to fill, or few candidates, trying them all is quicker than looking for a dead end.
+fn has_many_sets(basis: Basis, candidates: [Size]) -> Bool {
+  basis.slots.count(held => held is none) > 1 and candidates.size > 8
+}
+
+// Returns true if the alloy can't be made from all of the basis's phases and some of the
+// candidates.
+fn is_dead_end(basis: Basis, candidates: [Size], phases: [Phase], alloy: [Integer]) -> Bool {
+  proved require basis.is_right(phases)
+  claim if result {
+    every made: Recipe { not is_completion(made, basis, candidates, phases, alloy) }
+  }
+
+  needed = basis.slots.filter_map(held => held)
+  allowed = needed + candidates
+  weights = simplex.wall_against(needed, allowed, phases, alloy).potentials
+
+  // A needed phase is beyond the wall and no allowed one is behind it, so any such mixture is
+  // beyond it too. The alloy isn't.
+  if weights.size != alloy.size or dot(weights, alloy).sign() > 0 { return false }
+  if allowed.any(at => dot(weights, phases[at].atoms).sign() < 0) { return false }
+  if not needed.any(at => dot(weights, phases[at].atoms).sign() > 0) { return false }
+  prove every at in 0..phases.size { basis.holds(at) == is_among(at, needed) }
+  prove every at, phase in phases {
+    if is_among(at, needed) or is_among(at, candidates) { dot_value(weights, phase.atoms) >= 0 }
+  }
+
+  prove any at, phase in phases { basis.holds(at) and dot_value(weights, phase.atoms) > 0 }
+  prove every made: Recipe { not is_completion(made, basis, candidates, phases, alloy) } by {
+    if is_completion(made, basis, candidates, phases, alloy) {
+      plane.no_phase_is_beyond(weights, phases, alloy, made)
+    }
+  }
+
+  true
 }

@@ -32,8 +32,19 @@ pub fn wall_along(phases: [Phase], first: [Integer], last: [Integer]) -> Plane {
   descend(edit basis, phases + [removal_of(first), removal_of(last)], sum, loose_atom_wall)
 }
 
-fn removal_of(alloy: [Integer]) -> Phase {
-  atoms = alloy.map(count => count.neg())
+// Returns a wall that shuts out one of the needed phases, if no mixture of the allowed ones has
+// them all and makes the alloy. There's such a mixture just if one unit of each needed phase can be
+// made by taking allowed phases away from some of the alloy.
+pub fn wall_against(needed: [Size], allowed: [Size], phases: [Phase], alloy: [Integer]) -> Plane {
+  sum = List.filled_by(alloy.size, element => total(needed.map(at => phases[at].atoms[element])))
+  sources = [unnamed_phase(alloy)] + allowed.map(at => removal_of(phases[at].atoms))
+  var basis = Basis.empty(sum.size)
+  descend(edit basis, sources, sum, loose_atom_wall)
+}
+
+fn removal_of(atoms: [Integer]) -> Phase { unnamed_phase(atoms.map(count => count.neg())) }
+
+fn unnamed_phase(take atoms: List<Integer>) -> Phase {
   Phase { name: "", atoms, energy: Integer.from_int(0), is_brittle: false }
 }
 

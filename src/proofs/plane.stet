@@ -198,3 +198,21 @@ pub proof fn nothing_is_beyond(wall: Plane, phases: [Phase], alloy: [Int]) {
     recipe_is_above(wall, phases, made, alloy)
   }
 }
+
+// If an alloy isn't beyond a wall, and a recipe for it has no phase behind that, it has none
+// beyond.
+pub proof fn no_phase_is_beyond(
+  weights: [Integer],
+  phases: [Phase],
+  alloy: [Integer],
+  made: Recipe,
+) {
+  require made.makes(phases, values(alloy)), weights.size == alloy.size
+  require dot_value(weights, alloy) <= 0
+  require every at, phase in phases { not made.has(at) or dot_value(weights, phase.atoms) >= 0 }
+  claim every at, phase in phases { not made.has(at) or dot_value(weights, phase.atoms) == 0 }
+
+  dot_is_weight(weights, alloy)
+  products_add_up(phases, weights, made, values(alloy))
+  recipe.no_term_exceeds(made.units, products(phases, weights))
+}
