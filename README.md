@@ -84,7 +84,8 @@ tested.
 - Every tie is found, for the alloy, at each point and in each verdict. Any lowest mixture that isn't
   listed is a blend of others, or in a verdict, the phase itself.
 - A phase is judged unstable only with a mixture of the same composition and a lower energy. If it's
-  judged stable, there's no such mixture.
+  judged stable, there's no such mixture, and any that it ties with has exactly its composition and
+  energy, and some of another phase.
 - A phase appears at a point just if it can form there and not in the range before, or in the range
   after and not there. Vanishing is the reverse.
 - No brittle phase can form at any share in a free range, including an end that belongs to it.
@@ -95,7 +96,7 @@ tested.
 phases. The drawn tables have up to 22 rows and six elements, with counts of up to 10, and many ties.
 Larger tables and longer numbers have a few fixed tests.
 - Reading the table and the alloy, and leaving out phases with other elements.
-- That no tie is listed twice, that no blend is listed, and that a phase is only said to tie if it does.
+- That no tie is listed twice, and that no blend is listed.
 - That something changes at each point between the start and the end.
 - Turning the checked amounts into proportions and energies per atom, and all of the wording: the name
   beside each proportion, `<` or `<=`, and writing each number exactly.

@@ -1,6 +1,7 @@
 // Whether a phase lasts, or separates into others.
+import big { Integer }
 import ./equilibrium { settle }
-import ./mixture { Mixture, Phase, energy_in, makes }
+import ./mixture { Mixture, Part, Phase, energy_in, makes }
 import ./recipe { Recipe, recipe_of, values }
 import ./ties { is_blend, is_listed, lists_every_tie }
 
@@ -13,6 +14,14 @@ pub type Verdict =
 pub spec fn undercuts(phases: [Phase], mixture: Mixture, phase: Phase) -> Bool {
   makes(phases, mixture, phase.atoms)
     and energy_in(phases, mixture.parts) < mixture.batches.value() * phase.energy.value()
+}
+
+// The mixture has exactly the phase's composition and energy, and some of another phase.
+pub spec fn ties_with(phases: [Phase], mixture: Mixture, at: Size) -> Bool {
+  at < phases.size
+    and makes(phases, mixture, phases[at].atoms)
+    and energy_in(phases, mixture.parts) == mixture.batches.value() * phases[at].energy.value()
+    and any part in mixture.parts { part.phase != at and part.units.value() > 0 }
 }
 
 // Every lowest recipe with the phase's composition is that phase alone, one of these, or a blend.
@@ -38,6 +47,11 @@ pub fn judge(phases: [Phase], at: Size) -> Verdict {
     every other: Mixture { not undercuts(phases, other, phases[at]) }
   }
 
+  // No tie is made up.
+  claim if result is :tied(others) {
+    others.size > 0 and every mixture in others { ties_with(phases, mixture, at) }
+  }
+
   // No tie is left out of a verdict.
   claim match result {
     :stable => has_no_other_tie(phases, at, [])
@@ -50,6 +64,17 @@ pub fn judge(phases: [Phase], at: Size) -> Verdict {
 
   if lowest[0].energy(phases).compare(lowest[0].batches.mul(phase.energy)) < 0 {
     return :unstable(lowest)
+  }
+
+  // The phase alone is a mixture too, so the lowest ones aren't above it.
+  spec alone = Mixture {
+    parts: [Part { phase: at, units: Integer.from_int(1) }],
+    batches: Integer.from_int(1),
+  }
+
+  prove makes(phases, alone, phase.atoms) and energy_in(phases, alone.parts) == phase.energy.value()
+  prove every mixture in lowest {
+    energy_in(phases, mixture.parts) == mixture.batches.value() * phase.energy.value()
   }
 
   others = lowest.filter(mixture => mixture.parts.any(part => part.phase != at))
