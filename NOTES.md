@@ -6,6 +6,12 @@
 - **Does the added element count among the four?** It's taken not to, so it may be a fifth.
 - **Is a range free of brittle phases if a brittle mixture ties with one that isn't?** It's taken not
   to be, since the alloy may settle into either. Such ranges are listed apart.
+- **Should a column have to be a chemical symbol?** Any name is taken as an element, so that a table
+  can use components such as A and B. But so is `density`: a phase with a number there is left out,
+  even a brittle one, and only the report's "Left out" line shows it.
+- **Should a huge tie be summarized?** SPEC.md says that all ties are reported, so each mixture is
+  listed, though 120 phases of the same energy can give a million lines. The alternative is to name
+  just the phases that tie.
 
 ## Rules that must always hold
 1. The phases of a mixture together contain exactly my alloy's amount of each element, and no
