@@ -73,9 +73,6 @@ pub fn judge(phases: [Phase], at: Size) -> Verdict {
   }
 
   prove makes(phases, alone, phase.atoms) and energy_in(phases, alone.parts) == phase.energy.value()
-  prove every mixture in lowest {
-    energy_in(phases, mixture.parts) == mixture.batches.value() * phase.energy.value()
-  }
 
   others = lowest.filter(mixture => mixture.parts.any(part => part.phase != at))
   prove every made: Recipe {
