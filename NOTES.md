@@ -1,17 +1,9 @@
 # Notes
 
 ## Open questions
-- **Atoms or weight?** SPEC.md doesn't say, and its table has no atomic masses. Every amount and
-  proportion is by atoms, and the report says so.
-- **Does the added element count among the four?** It's taken not to, so it may be a fifth.
-- **Is a range free of brittle phases if a brittle mixture ties with one that isn't?** It's taken not
-  to be, since the alloy may settle into either. Such ranges are listed apart.
 - **Should a column have to be a chemical symbol?** Any name is taken as an element, so that a table
   can use components such as A and B. But so is `density`: a phase with a number there is left out,
   even a brittle one, and only the report's "Left out" line shows it.
-- **Should a huge tie be summarized?** SPEC.md says that all ties are reported, so each mixture is
-  listed, though 120 phases of the same energy can give a million lines. The alternative is to name
-  just the phases that tie.
 
 ## Rules that must always hold
 1. The phases of a mixture together contain exactly my alloy's amount of each element, and no
@@ -25,6 +17,10 @@
 7. No number is rounded, unless it's marked with `~` and the exact one is beside it.
 
 ## Other rules
+- Amounts and proportions are by atoms.
+- The added element doesn't count among the alloy's four, so it may be a fifth.
+- A range where a brittle mixture ties with one that isn't brittle is uncertain, and not free.
+- A huge tie isn't summarized. Every mixture is listed.
 - In a tie, a phase appears when the first tied mixture has it, and vanishes when the last loses it.
   A point where only the choice of mixtures changes is reported too.
 - A point's events are in order: those on reaching it, and then those on leaving it. So a phase that
