@@ -277,6 +277,37 @@ test "refuses a bad table or alloy" with scenarios {
   })
 }
 
+fn refused_column(name: Str, line: Int = 1) -> CommandResult {
+  refused(
+    "t.csv, line {line}: the column {name} isn't an element, "
+      + "whose name is one capital from A to Z and then at most one small letter from a to z"
+  )
+}
+
+test "a hardness column is refused, and doesn't hide the brittle phases" with scenarios {
+  with_tool(() => {
+    write_file(
+      "t.csv",
+      """
+        phase,energy_per_atom,brittle,Fe,Ni,Cr,Ti,hardness
+        Fe,0,no,1,,,,
+        Ni,0,no,,1,,,
+        Cr,0,no,,,1,,
+        Ti,0,no,,,,1,
+        FeNi,-0.07,no,1,1,,,
+        FeNi3,-0.09,no,1,3,,,
+        Fe3Ni,-0.02,no,3,1,,,
+        sigma,0.01,yes,1,,1,,900
+        Ni3Ti,-0.5,no,,3,,1,
+        NiTi,-0.4,no,,1,,1,
+        Fe2Ti,-0.29,yes,2,,,1,900
+        Cr2Ti,-0.1,yes,,,2,1,900
+        """,
+    )
+    expect run_command("t.csv Fe=60 Ni=40 --add Ti") == refused_column("hardness")
+  })
+}
+
 test "a reader that goes away ends the tool with 141" with scenarios {
   with_tool(() => {
     process = start_command("plain A=1")
