@@ -1,4 +1,5 @@
 // These tests run the real main on a simulated machine.
+import random
 import server/scenarios { CommandResult, run_command, start_command, write_file }
 import ./drawn { Question, element_names }
 import ./model_report { expected_report }
@@ -305,6 +306,63 @@ test "a hardness column is refused, and doesn't hide the brittle phases" with sc
         """,
     )
     expect run_command("t.csv Fe=60 Ni=40 --add Ti") == refused_column("hardness")
+  })
+}
+
+test "a stray column is refused even if it's blank, or the alloy names it" with scenarios {
+  with_tool(() => {
+    write_file("t.csv", "phase,energy_per_atom,brittle,Fe,HV,Ni\nFe,0,no,1,,\nNi,0,no,,,1\n")
+    expect run_command("t.csv Fe=1 Ni=1") == refused_column("HV")
+    write_file(
+      "t.csv",
+      "phase,Density,energy_per_atom,brittle,Fe,Ni\nFe,7.87,0,no,1,\nNi,8.91,0,no,,1\n",
+    )
+    expect run_command("t.csv Fe=1 Ni=1 --stability") == refused_column("Density")
+    write_file("t.csv", "phase,energy_per_atom,brittle,Fe2,Ni\niron,0,no,1,\nnickel,0,no,,1\n")
+    expect run_command("t.csv Fe2=1 Ni=1") == refused_column("Fe2")
+  })
+}
+
+const stray_names: List<Text> = [
+  "hardness", "Density", "HV", "fe", "NI", "Fe2", "CaO", "Uue", "F e", "x", "7", "Å", "energy",
+]
+
+test "the first stray column is named, wherever it is and whatever the rows hold" (seed: u64)
+    with scenarios {
+  var rng = random.new(seed)
+  var names: List<Text> = ["phase", "energy_per_atom", "brittle", "Fe", "Ni"]
+  for _ in 0..rng.between(1, 3) { names.push(stray_names[rng.below(stray_names.size)]) }
+  rng.shuffle(edit names)
+  first = names.first_where(name => stray_names.has(name)) else panic("one was added")
+  blank_lines = rng.below(3)
+  header = "\n".repeat(blank_lines) + names.join(if rng.chance(0.5) { "," } else { " , " })
+  with_tool(() => {
+    for row in ["", "short", "\"unclosed", names.join(",")] {
+      write_file("t.csv", "{header}\n{row}")
+      expect run_command("t.csv Fe=1 --add Ni") == refused_column(first, blank_lines + 1)
+    }
+  })
+}
+
+test "a symbol needn't be a real element's, and may have spaces around it" with scenarios {
+  with_tool(() => {
+    write_file(
+      "t.csv",
+      """
+        Phase,Energy_per_atom,Brittle, A , Xx ,T
+        A,0,no,1,,
+        Xx,0,no,,1,
+        AXx,-0.1,yes,1,1,
+        AT,-1,no,1,,1
+        """,
+    )
+    expect run_command("t.csv A=3 Xx=1") == printed("""
+      Alloy: A 75%, Xx 25%. All proportions are by atoms.
+      Left out: 1 phase with T.
+
+      Lowest energy: -0.05 per atom
+        A 50% + AXx [brittle] 50%
+      """)
   })
 }
 

@@ -23,6 +23,9 @@ data Columns {
 data Row { line: Int, cells: List<Text> }
 
 pub fn parse(text: Str) -> PhaseTable {
+  // A phase with an element that the alloy lacks is left out, so any other column would hide it.
+  claim if succeeds { result.elements.all(name => is_symbol(name)) }
+
   rows = read_rows(text) catch e {
     fail BadTable { line: e.line, problem: "{e.kind.message()}" }
   }
@@ -70,6 +73,9 @@ fn read_rows(text: Str) -> List<Row> {
 fn is_name(text: Str) -> Bool {
   not text.is_empty() and not text.char_list().any(c => c.is_unsafe_to_print())
 }
+
+// Tests just the form of a chemical symbol, so that a table can have components such as A and Xx.
+fn is_symbol(name: Str) -> Bool { name.bytes is ['A'..='Z'] | ['A'..='Z', 'a'..='z'] }
 
 fn find_columns(header: Row) -> Columns {
   if not header.cells.all(cell => is_name(cell)) {

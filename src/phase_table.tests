@@ -44,6 +44,26 @@ test "refuses a bad header" {
     == "1: there has to be a column called energy_per_atom or energy_per_formula, but not both"
 }
 
+test "of all the names of one or two characters, just the symbols are taken as elements" {
+  set_time_limit(120s)
+  var symbols = Set<Text>(), taken = Set<Text>()
+  for capital in "ABCDEFGHIJKLMNOPQRSTUVWXYZ".chars {
+    symbols.add("{capital}")
+    for small in "abcdefghijklmnopqrstuvwxyz".chars { symbols.add("{capital}{small}") }
+  }
+
+  // The first is a space, which is ignored. The last two are Cyrillic.
+  characters = List.filled_by(95, at => Char(u8(32 + at))) + "Éé\u{421}\u{435}".char_list()
+  for first in characters {
+    for second in characters {
+      table = parse("phase,energy_per_atom,brittle,{first}{second}\nX,0,,1") catch _ { continue }
+      taken.extend(table.elements)
+    }
+  }
+
+  expect taken == symbols
+}
+
 test "refuses a bad row, and gives its line" {
   expect refusal(header + "X,0,,1") == "2: expected 5 cells, but found 4"
   expect refusal(header + "X,0,,1,\n\nX,0,,,1") == "4: there's already a phase called X"
