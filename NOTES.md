@@ -1,9 +1,7 @@
 # Notes
 
 ## Open questions
-- **Should a column have to be a chemical symbol?** Any name is taken as an element, so that a table
-  can use components such as A and B. But so is `density`: a phase with a number there is left out,
-  even a brittle one, and only the report's "Left out" line shows it.
+None.
 
 ## Rules that must always hold
 1. The phases of a mixture together contain exactly my alloy's amount of each element, and no
@@ -15,6 +13,7 @@
 5. As an element is added, no point where a phase appears or vanishes is missed, and none is made up.
 6. No brittle phase can form in a range that I'm told is free of them.
 7. No number is rounded, unless it's marked with `~` and the exact one is beside it.
+8. No phase is left out because of a column whose name doesn't have the form of a symbol.
 
 ## Other rules
 - Amounts and proportions are by atoms.
@@ -32,5 +31,9 @@
 - The table may have any number of elements. One that's given as `Ti=0` doesn't count among the
   alloy's four, but brings its phases into `--stability`.
 - The added element may be in the alloy already, but can't be all of it.
+- A column that isn't the phase, its energy or `brittle` has to be named like a symbol, as README.md
+  says, whatever the alloy and the options are. The first that isn't is named, with the header's line,
+  before any complaint about a row or a repeated column. A missing column, or a name that's blank or
+  has a control character, is reported before it.
 - Phase names have to differ. Elements are spelled as in the header, with the same capitals.
 - A number can have at most 5,000 digits, and a power of ten of at most 5,000 either way.

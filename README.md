@@ -18,6 +18,12 @@ It's a CSV file like [examples/springs.csv](examples/springs.csv), whose numbers
   FeNi3, call the column `energy_per_formula`.
 - `brittle` is `yes`, `no`, or blank for no.
 - Every other column is an element. A row's amounts are a ratio of atoms, and a blank is 0.
+- An element's name has the form of a chemical symbol: one capital from A to Z, and then at most one
+  small letter from a to z. It needn't be a real one, so `A` and `Xx` are fine. A table with any other
+  column, such as `hardness`, `HV` or `fe`, is refused, even if that column is blank.
+- **A column such as `T` or `Tc` is still taken as an element.** Unless you name it in the alloy or
+  add it, each phase with an amount there is left out, even a brittle one. The report's "Left out"
+  line shows that.
 - Write numbers as `-0.09`, `1.5e-3` or `2/3`. They're taken exactly, so `0.333` isn't `1/3`.
 
 ## Running it
@@ -66,8 +72,10 @@ a gigabyte of memory or more. Even with few ties, 160 such phases can take a min
 order of the rows. It helps to put the pure elements first.
 
 ## How far to trust it
-The proofs start from the phases and the alloy as they were read, and stop before the report is put
-into words. They assume that the arithmetic of Stet's `big` library is right.
+It's proved that no column is read as an element unless its name passes the check for a symbol's form.
+That check itself is only tested. The other proofs start from the phases and the alloy as they were
+read, and stop before the report is put into words. They assume that the arithmetic of Stet's `big`
+library is right.
 
 **Checked on every run, by a check that's proved sufficient.** If a check failed, the program would
 stop without printing a report. That it always finishes, and that the checks always pass, is only

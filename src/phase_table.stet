@@ -26,16 +26,17 @@ pub fn parse(text: Str) -> PhaseTable {
   // A phase with an element that the alloy lacks is left out, so any other column would hide it.
   claim if succeeds { result.elements.all(name => is_symbol(name)) }
 
-  rows = read_rows(text) catch e {
-    fail BadTable { line: e.line, problem: "{e.kind.message()}" }
-  }
-
-  header = rows.first() else fail BadTable { line: 1, problem: "the table is empty" }
+  // The header is checked first, since even reading a row can fail.
+  var reader = csv.reader(text, ',')
+  header = next_row(edit reader) else fail BadTable { line: 1, problem: "the table is empty" }
   columns = find_columns(header)
-  if rows.size == 1 { fail header.error("there are no phases under the header") }
+
+  var rows = List<Row>()
+  while next_row(edit reader) is some(row) { rows.push(row) }
+  if rows.is_empty() { fail header.error("there are no phases under the header") }
 
   var phases = List<Phase>(), names = Set<Text>()
-  for row in rows[1..] {
+  for row in rows {
     phase = read_phase(row, header, columns)
     if not names.add(phase.name) {
       fail row.error("there's already a phase called {phase.name}")
@@ -60,14 +61,17 @@ pub fn PhaseTable.restricted_to(self, elements: [Size]) -> PhaseTable {
 
 fn Row.error(self, problem: Str) -> BadTable { BadTable { line: @line, problem } }
 
-fn read_rows(text: Str) -> List<Row> {
-  var reader = csv.reader(text, ','), rows = List<Row>()
-  while reader.next() {
-    cells: List<Text> = reader.row.map(cell => unicode.trim(cell))
-    if cells.any(cell => not cell.is_empty()) { rows.push(Row { line: reader.line, cells }) }
-  }
+// Returns the next row that isn't blank.
+fn next_row(edit reader: csv.Reader) -> Row? {
+  loop {
+    has_row = reader.next() catch e {
+      fail BadTable { line: e.line, problem: "{e.kind.message()}" }
+    }
 
-  rows
+    if not has_row { return none }
+    cells: List<Text> = reader.row.map(cell => unicode.trim(cell))
+    if cells.any(cell => not cell.is_empty()) { return Row { line: reader.line, cells } }
+  }
 }
 
 fn is_name(text: Str) -> Bool {
@@ -78,17 +82,15 @@ fn is_name(text: Str) -> Bool {
 fn is_symbol(name: Str) -> Bool { name.bytes is ['A'..='Z'] | ['A'..='Z', 'a'..='z'] }
 
 fn find_columns(header: Row) -> Columns {
+  claim if succeeds {
+    every at in result.elements { at < header.cells.size and is_symbol(header.cells[at]) }
+  }
+
   if not header.cells.all(cell => is_name(cell)) {
     fail header.error("every column needs a name, with no control characters")
   }
 
   titles = header.cells.map(cell => cell.lower_ascii())
-  for at, title in titles {
-    if titles[..at].has(title) {
-      fail header.error("there are two columns for {header.cells[at]}")
-    }
-  }
-
   name = titles.find("phase") else fail header.error("there's no column called phase")
   brittle = titles.find("brittle") else fail header.error("there's no column called brittle")
   [(energy, energy_kind)] = EnergyColumn.all.filter_map(kind => (try titles.find(kind.name), kind))
@@ -97,8 +99,23 @@ fn find_columns(header: Row) -> Columns {
     )
 
   var elements = List<Size>()
-  for at in 0..titles.size {
-    if at != name and at != brittle and at != energy { elements.push(at) }
+  for at, cell in header.cells {
+    if [name, brittle, energy].any(known => titles[known] == titles[at]) { continue }
+    if not is_symbol(cell) {
+      fail header.error(
+        "the column {cell} isn't an element, "
+          + "whose name is one capital from A to Z and then at most one small letter from a to z"
+      )
+    }
+
+    elements.push(at)
+  }
+
+  // This comes last, so that CO beside Co is refused for its form and not as a repeat.
+  for at, title in titles {
+    if titles[..at].has(title) {
+      fail header.error("there are two columns for {header.cells[at]}")
+    }
   }
 
   Columns { name, energy, energy_kind, brittle, elements }

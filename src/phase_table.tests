@@ -38,7 +38,11 @@ test "refuses a bad header" {
   expect refusal(header) == "1: there are no phases under the header"
   expect refusal("phase,energy_per_atom,britle,Fe") == "1: there's no column called brittle"
   expect refusal("name,energy_per_atom,brittle,Fe") == "1: there's no column called phase"
-  expect refusal("phase,Fe,fe") == "1: there are two columns for fe"
+  for repeat in ["Fe", "Phase", "brittle", "ENERGY_PER_ATOM"] {
+    expect refusal("{header.trim()},{repeat}") == "1: there are two columns for {repeat}"
+  }
+
+  expect refusal("{header.trim()},fe").starts_with("1: the column fe isn't an element")
   expect refusal("phase,,Fe") == "1: every column needs a name, with no control characters"
   expect refusal("phase,brittle,Fe," + each("energy", "energy_per_atom,energy_per_formula"))
     == "1: there has to be a column called energy_per_atom or energy_per_formula, but not both"
