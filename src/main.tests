@@ -2,6 +2,7 @@
 import random
 import server/scenarios { CommandResult, run_command, start_command, write_file }
 import ./drawn { Question, element_names }
+import ./fraction { Fraction }
 import ./model_report { expected_report }
 
 const plain_table = """
@@ -63,6 +64,31 @@ test "prints every tied mixture" with scenarios {
       2 mixtures tie exactly, as does any blend of them:
         A [brittle] 25% + B 75%
         AB 50% + B 50%
+      """)
+  })
+}
+
+test "a tie is listed quickly, in the table's order, with the pure elements last" with scenarios {
+  set_time_limit(60s)
+  share = List.filled_by(98, atoms => Fraction.of_ints(atoms, 292).percent())
+  var rows = "phase,energy_per_atom,brittle,A,B,C,D\n", mixtures = List<Text>()
+  for at in 0..160 {
+    (b, c, d) = (1 + at / 64, 1 + at / 8 % 8, 1 + at % 8)
+    rows += "P{at},0,no,1,{b},{c},{d}\n"
+    mixtures.push(
+      "P{at} {share[1 + b + c + d]} + B {share[97 - b]} + C {share[97 - c]} + D {share[97 - d]}"
+    )
+  }
+
+  with_tool(() => {
+    write_file("t.csv", rows + "A,0,no,1,,,\nB,0,no,,1,,\nC,0,no,,,1,\nD,0,no,,,,1\n")
+    expect run_command("t.csv A=1 B=97 C=97 D=97") == printed("""
+      Alloy: A {share[1]}, B {share[97]}, C {share[97]}, D {share[97]}. All proportions are by atoms.
+
+      Lowest energy: 0 per atom
+      161 mixtures tie exactly, as does any blend of them:
+        {mixtures.join("\n  ")}
+        A 1/292 (~0.3425%) + B 97/292 (~33.22%) + C 97/292 (~33.22%) + D 97/292 (~33.22%)
       """)
   })
 }
