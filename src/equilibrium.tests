@@ -81,6 +81,58 @@ test "level phases that can't be in the mixture don't slow the search" (seed: u6
   expect settled_sets(phases, alloy) == "[{expected}]"
 }
 
+test "a short list of ties is found quickly, in whatever order the rows are" (seed: u64) {
+  set_time_limit(60s)
+  var rng = random.new(seed)
+
+  // Each row is so many units of four corner phases, which may be pure elements or compounds. The
+  // corners are scattered, or else last.
+  var rows = List.filled_by(140, _ => List.filled_by(4, _ => rng.between(1, 9)))
+  var corners = List<Int>(), place = -1
+  are_last = rng.chance(0.5)
+  for corner in 0..4 {
+    place = if are_last { rows.size } else { rng.between(place + 1, rows.size) }
+    rows.insert(place, List.filled_by(4, at => if at == corner { 1 } else { 0 }))
+    corners.push(place)
+  }
+
+  (impurities, energy) = (rng.below(3), rng.between(-3, 3))
+  phases = rows.map(units => {
+    counts = atoms_in_corners(units, impurities)
+    phase_of("P", counts, energy * counts.sum())
+  })
+
+  // The alloy has just a trace of one corner, so it takes the other three and any one more phase.
+  scarce = rng.below(4)
+  alloy = atoms_in_corners(List.filled_by(4, at => if at == scarce { 1 } else { 97 }), impurities)
+  needed = corners.filter(at => at != corners[scarce])
+  var expected = List<List<Int>>()
+  for at in 0..phases.size {
+    if not needed.has(at) { expected.push((needed + [at]).sorted()) }
+  }
+
+  expect settled_sets(phases, alloy) == "{expected.sorted()}"
+}
+
+// A unit of a corner has one atom of its own element, and `impurities` more of every element.
+fn atoms_in_corners(units: [Int], impurities: Int) -> List<Int> {
+  units.map(count => count + impurities * units.sum())
+}
+
+test "lists each tie once, in the table's order, among many level phases" (seed: u64) {
+  set_time_limit(120s)
+  var rng = random.new(seed)
+  element_count = rng.between(3, 5)
+  phases = List.filled_by(rng.between(10, 14), _ => {
+    var counts = List.filled_by(element_count, _ => rng.below(2) * rng.below(4))
+    counts[rng.below(element_count)] += 1
+    phase_of("P", counts, 0)
+  })
+
+  alloy = atoms_of(List.filled_by(element_count, _ => rng.between(1, 3)))
+  expect sets_of(settle(phases, alloy).mixtures()) == lowest_sets(phases, alloy)
+}
+
 test "the proportions that are reported add up to the alloy and its energy" (sample: Sample) {
   (phases, alloy) = (sample.phases(), sample.alloy())
   for lowest in settle(phases, alloy).mixtures() {
