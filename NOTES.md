@@ -9,7 +9,7 @@ None.
 2. No mixture of my table's phases has a lower energy than the one I'm given, and I'm told that
    there's no mixture only if there's none.
 3. A phase is called unstable only with a mixture of the same composition and a lower energy.
-4. If mixtures tie exactly, I'm told of them all.
+4. If mixtures tie exactly, I'm told of them all, once each, in whatever order my rows are.
 5. As an element is added, no point where a phase appears or vanishes is missed, and none is made up.
 6. No brittle phase can form in a range that I'm told is free of them.
 7. No number is rounded, unless it's marked with `~` and the exact one is beside it.
@@ -20,6 +20,7 @@ None.
 - The added element doesn't count among the alloy's four, so it may be a fifth.
 - A range where a brittle mixture ties with one that isn't brittle is uncertain, and not free.
 - A huge tie isn't summarized. Every mixture is listed.
+- Wherever the pure elements' rows are, an answer is about as fast as with them first.
 - In a tie, a phase appears when the first tied mixture has it, and vanishes when the last loses it.
   A point where only the choice of mixtures changes is reported too.
 - A point's events are in order: those on reaching it, and then those on leaving it. So a phase that

@@ -61,15 +61,15 @@ verdict on each phase.
       0% <= Ti <= 2/17 (~11.76%)
       Ti = 100% exactly
 
-Mixtures that tie exactly are all listed, and any blend of them ties too.
+Mixtures that tie exactly are all listed, in the order of your table, and any blend of them ties too.
 
 It exits with 1 if no mixture has the starting alloy's composition, 2 for a bad table or argument,
 and 3 if the output couldn't be written.
 
 A table of 2,000 phases takes about 20 seconds with both options. Ties cost far more, since each is
 listed: if dozens of four-element phases all have the same energy, the report can take minutes and
-a gigabyte of memory or more. Even with few ties, 160 such phases can take a minute, depending on the
-order of the rows. It helps to put the pure elements first.
+a gigabyte of memory or more. A thousand such phases can take half a minute for just a thousand ties.
+It makes little difference where the pure elements' rows are.
 
 ## How far to trust it
 It's proved that no column is read as an element unless its name passes the check for a symbol's form.
@@ -104,7 +104,7 @@ tested.
 phases. The drawn tables have up to 22 rows and six elements, with counts of up to 10, and many ties.
 Larger tables and longer numbers have a few fixed tests.
 - Reading the table and the alloy, and leaving out phases with other elements.
-- That no tie is listed twice, and that no blend is listed.
+- That no tie is listed twice, that no blend is listed, and that the order is the table's.
 - That something changes at each point between the start and the end.
 - Turning the checked amounts into proportions and energies per atom, and all of the wording: the name
   beside each proportion, `<` or `<=`, and writing each number exactly.

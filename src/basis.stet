@@ -96,6 +96,8 @@ pub fn Basis.amounts(self, atoms: [Integer]) -> List<Integer> {
   @inverse.map(row => dot(row, atoms))
 }
 
+pub fn Basis.empty_slot_count(self) -> Size { @slots.count(held => held is none) }
+
 // Returns an empty slot that has a part in these amounts, or none if the phases alone make them.
 pub fn Basis.empty_slot_in(self, amounts: [Integer]) -> Size? {
   claim match result {

@@ -12,7 +12,8 @@ import ./ties {
 part proofs/equilibrium
 
 pub type Equilibrium =
-  // Every lowest mixture that isn't a blend of other lowest ones. More than one is an exact tie.
+  // Every lowest mixture that isn't a blend of other lowest ones, in the table's order. More than
+  // one is an exact tie.
   | settled(List<Mixture>)
   // No mixture has the alloy's composition.
   | out_of_reach(wall: Plane)
@@ -79,7 +80,9 @@ fn mixtures_on(plane: Plane, phases: [Phase], alloy: [Integer]) -> List<Mixture>
     lowest_is_completion(plane, empty, candidates, phases, alloy, made)
   }
 
-  completions(empty, candidates, phases, alloy)
+  var mixtures = completions(empty, candidates, phases, alloy)
+  mixtures.sort_by(mixture => mixture.parts.map(part => part.phase))
+  mixtures
 }
 
 fn has_elements_of(alloy: [Integer], phase: Phase) -> Bool {
@@ -118,36 +121,54 @@ fn completions(
   }
 
   // Without this, every set of the candidates would be tried, however few of them make the alloy.
-  if has_many_sets(basis, candidates) and is_dead_end(basis, candidates, phases, alloy) {
+  if has_many_sets(basis.empty_slot_count(), candidates)
+      and is_dead_end(basis, candidates, phases, alloy) {
     return []
   }
 
+  ordered = in_search_order(basis, candidates, phases, alloy)
   var mixtures = List<Mixture>()
-  for at, phase in candidates {
+  for at, phase in ordered {
     // Whatever hasn't been found yet needs none of the candidates that have been tried.
-    invariant leaves_only(candidates[at..], mixtures, basis, candidates, phases, alloy)
+    invariant leaves_only(ordered[at..], mixtures, basis, ordered, phases, alloy)
 
     used = basis.amounts(phases[phase].atoms)
     slot = basis.empty_slot_in(used) else {
-      proof dependent_phase_is_done(basis, used, candidates, at, mixtures, phases, alloy)
+      proof dependent_phase_is_done(basis, used, ordered, at, mixtures, phases, alloy)
       continue
     }
 
     var larger = copy basis
     larger.put(slot, phase, used)
     proof put_keeps_right(larger, basis, slot, phase, used, phases)
-    more = completions(larger, candidates[at + 1..], phases, alloy)
-    proof tried_phase_is_done(basis, larger, slot, candidates, at, mixtures, more, phases, alloy)
+    more = completions(larger, ordered[at + 1..], phases, alloy)
+    proof tried_phase_is_done(basis, larger, slot, ordered, at, mixtures, more, phases, alloy)
     mixtures.append(more)
   }
 
-  proof none_is_left(basis, amounts, candidates, mixtures, phases, alloy)
+  proof none_is_left(basis, amounts, ordered, mixtures, phases, alloy)
   mixtures
 }
 
+// Puts first the phases that the mixtures rely on, such as a pure element that the alloy is rich
+// in. While those are still to come, nearly any set can be part of a blend, so it isn't a dead end.
+fn in_search_order(
+  basis: Basis,
+  candidates: [Size],
+  phases: [Phase],
+  alloy: [Integer],
+) -> List<Size> {
+  claim is_permutation(result, candidates)
+
+  // The order only matters if the next step looks for dead ends.
+  if not has_many_sets(basis.empty_slot_count() - 1, candidates) { return candidates }
+  key_phases = simplex.key_phases(basis.slots.filter_map(held => held), candidates, phases, alloy)
+  candidates.sorted_by(at => not key_phases.has(at))
+}
+
 // With one slot to fill, or few candidates, trying them all is quicker than looking for a dead end.
-fn has_many_sets(basis: Basis, candidates: [Size]) -> Bool {
-  basis.slots.count(held => held is none) > 1 and candidates.size > 8
+fn has_many_sets(empty_slots: Int, candidates: [Size]) -> Bool {
+  empty_slots > 1 and candidates.size > 8
 }
 
 // Returns true if the alloy can't be made from all of the basis's phases and some of the

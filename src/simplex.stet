@@ -42,6 +42,25 @@ pub fn wall_against(needed: [Size], allowed: [Size], phases: [Phase], alloy: [In
   descend(edit basis, sources, sum, loose_atom_wall)
 }
 
+// Returns some of the candidates, such that the given phases and the rest can't make the alloy. It
+// takes away those of one mixture after another, so they're few if all the mixtures rely on a few.
+pub fn key_phases(
+  given: [Size],
+  candidates: [Size],
+  phases: [Phase],
+  alloy: [Integer],
+) -> Set<Size> {
+  var taken = Set<Size>()
+  loop {
+    left = candidates.filter(at => not taken.has(at))
+    var basis = Basis.empty(alloy.size)
+    wall = descend(edit basis, (left + given).map(at => phases[at]), alloy, loose_atom_wall)
+    used = basis.slots.filter_map(held => left.get(try held))
+    if used.is_empty() or not dot(wall.potentials, alloy).is_zero() { return taken }
+    taken.extend(used)
+  }
+}
+
 fn removal_of(atoms: [Integer]) -> Phase { unnamed_phase(atoms.map(count => count.neg())) }
 
 fn unnamed_phase(take atoms: List<Integer>) -> Phase {

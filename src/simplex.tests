@@ -16,3 +16,11 @@ test "no phase is below the plane that's found" (sample: Sample) {
     :wall(wall) => expect wall.rules_out(phases, sample.alloy())
   }
 }
+
+test "the key phases are those of each mixture in turn, until there's none" {
+  alloy = atoms_of([3, 1])
+  expect key_phases([], [0, 1, 2], binary(0), alloy) == Set.of([0, 1])
+  expect key_phases([0], [1, 2], binary(0), alloy) == Set.of([1, 2])
+  expect key_phases([], [1, 2], binary(0), alloy).is_empty()
+  expect key_phases([0, 1], [], binary(0), alloy).is_empty()
+}
