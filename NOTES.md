@@ -14,9 +14,23 @@ None.
 6. No brittle phase can form in a range that I'm told is free of them.
 7. No number is rounded, unless it's marked with `~` and the exact one is beside it.
 8. No phase is left out because of a column whose name doesn't have the form of a symbol.
+9. By weight, the phases of a mixture together hold exactly my alloy's weight of each element.
+10. The masses never change what forms. An alloy by weight has the same phases, ties, energies, events
+    and verdicts as that alloy by atoms, and a composition is in a free range by weight just if it is
+    by atoms.
+11. What I'm told to weigh out makes exactly my melt, and each addition brings it exactly to its point.
 
 ## Other rules
-- Amounts and proportions are by atoms.
+- Amounts and proportions are by atoms, or all by weight with `--by-weight`. Either way, the table's rows
+  are ratios of atoms, and every energy is per atom.
+- A bad row in the masses refuses the file, with its name and the line, even if I don't use that row.
+  Its other columns are ignored, even if their names are blank or repeated.
+- Each element that I name, even at 0, or add needs a mass, and the first in the heading's order that has
+  none is named. Any other fault in the files or the alloy is reported before that.
+- One element may be the balance, written `bal` in small letters. It gets what the others leave of 100,
+  and if that's nothing, it's the same as 0. Others that make more than 100 are refused.
+- `--melt` needs `--by-weight`. Each weight to add is counted from the starting melt, and there's one for
+  each of the addition's points but the start and the end.
 - The added element doesn't count among the alloy's four, so it may be a fifth.
 - A range where a brittle mixture ties with one that isn't brittle is uncertain, and not free.
 - A huge tie isn't summarized. Every mixture is listed.
