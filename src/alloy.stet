@@ -10,7 +10,9 @@ pub data Alloy { elements: List<Text>, atoms: Atoms, phases: List<Phase>, additi
 
 pub data BadAlloy { problem: Text }
 
-// Reads words such as "Fe=60" and "Ni=40", and the name of any element to add.
+type Amount = parts(Fraction) | balance
+
+// Reads words such as "Fe=bal" and "Ni=40", and the name of any element to add.
 pub fn parse(table: PhaseTable, words: [Text], added_name: Text?) -> Alloy {
   var amounts = parse_amounts(table, words)
   if added_name is some(name) {
@@ -30,7 +32,7 @@ pub fn parse(table: PhaseTable, words: [Text], added_name: Text?) -> Alloy {
 
 // Returns the amounts by each element's position in the table.
 fn parse_amounts(table: PhaseTable, words: [Text]) -> Map<Size, Fraction> {
-  var amounts = Map<Size, Fraction>()
+  var amounts = Map<Size, Fraction>(), balance: Size? = none
   for word in words {
     (name, amount) = parse_amount(word) else fail BadAlloy {
       problem: "expected an element and an amount of 0 or more, such as Fe=60, but got {word}",
@@ -38,8 +40,20 @@ fn parse_amounts(table: PhaseTable, words: [Text]) -> Map<Size, Fraction> {
 
     element = find_element(table, name)
     if amounts.has(element) { fail BadAlloy { problem: "{name} is given twice" } }
-    amounts[element] = amount
+    match amount {
+      :parts(parts) => amounts[element] = parts
+      :balance => {
+        if balance is some(first) {
+          fail BadAlloy { problem: "{table.elements[first]} and {name} can't both be the balance" }
+        }
+
+        balance = element
+        amounts[element] = fraction.zero  // This keeps its position until the others are known.
+      }
+    }
   }
+
+  if balance is some(element) { amounts[element] = rest_of_100(amounts.values()) }
 
   present = amounts.count((_, amount) => amount.sign() > 0)
   if not (1 <= present <= max_elements) {
@@ -49,10 +63,23 @@ fn parse_amounts(table: PhaseTable, words: [Text]) -> Map<Size, Fraction> {
   amounts
 }
 
-fn parse_amount(word: Str) -> (Str, Fraction)? {
-  (name, number) = word.cut_last('=')
-  amount = try fraction.parse(try number)
-  if amount.sign() >= 0 { (name, amount) } else { none }
+fn parse_amount(word: Str) -> (Str, Amount)? {
+  (name, some(amount)) = word.cut_last('=') else return none
+  if amount == "bal" { return (name, :balance) }
+  parts = try fraction.parse(amount)
+  if parts.sign() >= 0 { (name, :parts(parts)) } else { none }
+}
+
+fn rest_of_100(percentages: [Fraction]) -> Fraction {
+  var sum = fraction.zero
+  for percentage in percentages { sum = sum.add(percentage) }
+
+  rest = Fraction.of_ints(100, 1).sub(sum)
+  if rest.sign() < 0 {
+    fail BadAlloy { problem: "the amounts beside the balance are over 100: they make {sum}" }
+  }
+
+  rest
 }
 
 fn find_element(table: PhaseTable, name: Str) -> Size {

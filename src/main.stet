@@ -10,10 +10,11 @@ import ./report
 
 // Finds the mixture of phases that an alloy settles into, as in: settle phases.csv Fe=60 Ni=40
 data Options {
-  table: cli.File,   // CSV with columns phase, energy_per_atom, brittle, and one for each element
-  amounts: Amounts,  // the alloy, in parts by atoms, each written as ELEMENT=NUMBER
-  add: Text?,        // follow the alloy as more and more of this element is added
-  stability: Bool,   // say whether each phase is stable, and if not, what it separates into
+  table: cli.File,  // CSV with columns phase, energy_per_atom, brittle, and one for each element
+  // the alloy, in parts by atoms: ELEMENT=NUMBER, or ELEMENT=bal for the rest of 100
+  amounts: Amounts,
+  add: Text?,       // follow the alloy as more and more of this element is added
+  stability: Bool,  // say whether each phase is stable, and if not, what it separates into
 }
 
 type Amounts = List<Text> where it.size > 0

@@ -15,6 +15,8 @@ const plain_table = """
   AC,-1,no,1,,1,,
   """
 
+const springs_table: Str = embed "../examples/springs.csv"
+
 const tied_table = """
   phase,energy_per_atom,brittle,A,B
   A,0,yes,1,
@@ -26,7 +28,12 @@ fn with_tool(scene: fn()) {
   scenarios.run(
     main,
     autostart: false,
-    files: [("plain", plain_table), ("tied", tied_table), ("bad", "{tied_table}\nB,0,no,,1")],
+    files: [
+      ("plain", plain_table),
+      ("tied", tied_table),
+      ("bad", "{tied_table}\nB,0,no,,1"),
+      ("springs", springs_table),
+    ],
     scene,
   )
 }
@@ -283,6 +290,49 @@ test "the added element may be a fifth" with scenarios {
   })
 }
 
+test "the balance gets what's left of 100, and keeps its position" with scenarios {
+  with_tool(() => {
+    expect run_command("springs Ni=42 Fe=bal Cr=5.3 Ti=2.5") == printed("""
+      Alloy: Ni 42%, Fe 50.2%, Cr 5.3%, Ti 2.5%. All proportions are by atoms.
+
+      Lowest energy: -0.0983 per atom
+        Fe 15.7% + Cr 5.3% + FeNi 69% + Ni3Ti 10%
+      """)
+  })
+}
+
+test "a balance is the same as the number that it stands for" with scenarios {
+  with_tool(() => {
+    for (arguments, number, exit_code) in [
+      ("A=bal", "100", 0),
+      ("B=100/3 A=bal", "200/3", 0),
+      ("A=bal B=100 --stability", "0", 0),
+      ("A=bal B=10 --add C", "90", 0),
+      ("A=80 B=bal --add B", "20", 0),
+      ("A=100 B=bal --add B", "0", 0),
+      ("A=25 B=25 E=bal C=25 D=25", "0", 1),
+      ("A=25 B=25 E=bal C=25 D=24", "1", 2),
+      ("A=bal B=0 --add A", "100", 2),
+      ("A=bal A=1", "99", 2),
+    ] {
+      with_balance = run_command("plain {arguments}")
+      expect with_balance == run_command("plain {arguments.replace("bal", number)}")
+      expect with_balance.exit_code == exit_code
+    }
+  })
+}
+
+test "refuses two balances, or one beside more than 100" with scenarios {
+  with_tool(() => {
+    expect run_command("springs Fe=bal Ni=80 Cr=20.5")
+      == refused("the amounts beside the balance are over 100: they make 100.5")
+    expect run_command("springs Ni=100 Cr=1e-30 Fe=bal")
+      == refused("the amounts beside the balance are over 100: they make 100.{"0".repeat(29)}1")
+    expect run_command("springs Fe=bal Ni=40 Cr=bal")
+      == refused("Fe and Cr can't both be the balance")
+  })
+}
+
 test "refuses a bad table or alloy" with scenarios {
   with_tool(() => {
     expect run_command("x A=1") == refused("\"x\": no such file or folder")
@@ -294,7 +344,7 @@ test "refuses a bad table or alloy" with scenarios {
       == refused("an alloy has 1 to 4 elements, but this has 5")
     expect run_command("tied A=1 --add C") == refused("the table has no element C, only A, B")
     expect run_command("tied A=1 B=0 --add A") == refused("the alloy is already pure A")
-    for word in ["A", "A=", "A=-1", "A=1/0"] {
+    for word in ["A", "A=", "A=-1", "A=1/0", "bal", "A=BAL", "A=balance"] {
       expect run_command("tied {word}")
         == refused("expected an element and an amount of 0 or more, such as Fe=60, but got {word}")
     }
