@@ -5,8 +5,9 @@ import system
 import ./alloy { BadAlloy }
 import ./brittleness
 import ./equilibrium { settle }
-import ./phase_table { BadTable }
+import ./phase_table
 import ./report
+import ./table_rows { BadTable }
 
 // Finds the mixture of phases that an alloy settles into, as in: settle phases.csv Fe=60 Ni=40
 data Options {

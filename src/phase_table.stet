@@ -1,12 +1,10 @@
 // Reads the user's table of phases from CSV.
 import csv
-import unicode
 import ./fraction { Fraction }
 import ./mixture { Phase, total }
+import ./table_rows { Row, is_symbol, next_row, read_header }
 
 pub data PhaseTable { elements: List<Text>, phases: List<Phase> }
-
-pub data BadTable { line: Int, problem: Text }
 
 // The header has to say which, since either guess would give plausible and wrong answers.
 type EnergyColumn = energy_per_atom | energy_per_formula
@@ -20,15 +18,13 @@ data Columns {
   elements: List<Size>,
 }
 
-data Row { line: Int, cells: List<Text> }
-
 pub fn parse(text: Str) -> PhaseTable {
   // A phase with an element that the alloy lacks is left out, so any other column would hide it.
   claim if succeeds { result.elements.all(name => is_symbol(name)) }
 
   // The header is checked first, since even reading a row can fail.
   var reader = csv.reader(text, ',')
-  header = next_row(edit reader) else fail BadTable { line: 1, problem: "the table is empty" }
+  header = read_header(edit reader)
   columns = find_columns(header)
 
   var rows = List<Row>()
@@ -59,27 +55,9 @@ pub fn PhaseTable.restricted_to(self, elements: [Size]) -> PhaseTable {
   PhaseTable { elements: elements.map(element => @elements[element]), phases }
 }
 
-fn Row.error(self, problem: Str) -> BadTable { BadTable { line: @line, problem } }
-
-// Returns the next row that isn't blank.
-fn next_row(edit reader: csv.Reader) -> Row? {
-  loop {
-    has_row = reader.next() catch e {
-      fail BadTable { line: e.line, problem: "{e.kind.message()}" }
-    }
-
-    if not has_row { return none }
-    cells: List<Text> = reader.row.map(cell => unicode.trim(cell))
-    if cells.any(cell => not cell.is_empty()) { return Row { line: reader.line, cells } }
-  }
-}
-
 fn is_name(text: Str) -> Bool {
   not text.is_empty() and not text.char_list().any(c => c.is_unsafe_to_print())
 }
-
-// Tests just the form of a chemical symbol, so that a table can have components such as A and Xx.
-fn is_symbol(name: Str) -> Bool { name.bytes is ['A'..='Z'] | ['A'..='Z', 'a'..='z'] }
 
 fn find_columns(header: Row) -> Columns {
   claim if succeeds {
@@ -122,10 +100,7 @@ fn find_columns(header: Row) -> Columns {
 }
 
 fn read_phase(row: Row, header: Row, columns: Columns) -> Phase {
-  if row.cells.size != header.cells.size {
-    fail row.error("expected {header.cells.size} cells, but found {row.cells.size}")
-  }
-
+  row.check_size(header)
   name = row.cells[columns.name]
   if not is_name(name) {
     fail row.error("the phase needs a name, with no control characters")
