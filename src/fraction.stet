@@ -82,6 +82,11 @@ pub fn parse(text: Str) -> Fraction? {
   Fraction(try Integer.parse_decimal(top), denominator)
 }
 
+pub fn parse_positive(text: Str) -> Fraction? {
+  number = try parse(text)
+  if number.sign() > 0 { number } else { none }
+}
+
 fn parse_decimal(text: Str) -> Fraction? {
   written = try decimal.split(text)
 
