@@ -26,7 +26,7 @@ None.
 - A bad row in the masses refuses the file, with its name and the line, even if I don't use that row.
   Its other columns are ignored, even if their names are blank or repeated.
 - Each element that I name, even at 0, or add needs a mass, and the first in the heading's order that has
-  none is named. Any other fault in the files or the alloy is reported before that.
+  none is named. A bad file or a bad amount is reported before that.
 - One element may be the balance, written `bal` in small letters. It gets what the others leave of 100,
   and if that's nothing, it's the same as 0. Others that make more than 100 are refused.
 - `--melt` needs `--by-weight`. Each weight to add is counted from the starting melt, and there's one for

@@ -53,7 +53,7 @@ pub proof fn share_is_exact(addition: Addition, share: Fraction) {
   atoms_add_up(addition, share)
 }
 
-fn Addition.alloy_at(self, share: Fraction) -> Atoms {
+pub fn Addition.alloy_at(self, share: Fraction) -> Atoms {
   claim values(result) == @atoms_at(share)
 
   var atoms = @host.map(count => count.mul(share.denominator.sub(share.numerator)))

@@ -1,33 +1,65 @@
 // The alloy that the user asks about, with the part of the table that it can form.
 import ./addition { Addition }
+import ./brittleness { Ranges }
 import ./fraction { Fraction }
-import ./mixture { Atoms, Phase }
+import ./mass_table { MassTable }
+import ./mixture { Atoms, Mixture, Phase }
 import ./phase_table { PhaseTable }
+import ./weight { Masses }
 
 const max_elements = 4  // This limit comes from the spec.
 
-pub data Alloy { elements: List<Text>, atoms: Atoms, phases: List<Phase>, addition: Addition? }
+pub data Alloy {
+  elements: List<Text>,
+  atoms: Atoms,
+  phases: List<Phase>,
+  addition: Addition?,
+  masses: Masses?,  // If it has these, it was given by weight, and is reported by weight.
+}
+
+pub fn Alloy.reported_proportions(self, mixture: Mixture) -> List<Fraction> {
+  masses = @masses else return mixture.proportions(@phases)
+  masses.proportions(mixture, @phases)
+}
+
+pub fn Alloy.reported_share(self, addition: Addition, by_atoms: Fraction) -> Fraction {
+  masses = @masses else return by_atoms
+  masses.added_share(addition, by_atoms)
+}
+
+pub fn Alloy.reported_ranges(self, addition: Addition, by_atoms: Ranges) -> Ranges {
+  masses = @masses else return by_atoms
+  masses.ranges(addition, by_atoms)
+}
 
 pub data BadAlloy { problem: Text }
 
 type Amount = parts(Fraction) | balance
 
-// Reads words such as "Fe=bal" and "Ni=40", and the name of any element to add.
-pub fn parse(table: PhaseTable, words: [Text], added_name: Text?) -> Alloy {
+// Reads words such as "Fe=bal" and "Ni=40", and the name of any element to add. The amounts are
+// by weight if there's a table of masses.
+pub fn parse(
+  table: PhaseTable,
+  words: [Text],
+  added_name: Text?,
+  known_masses: MassTable?,
+) -> Alloy {
   var amounts = parse_amounts(table, words)
   if added_name is some(name) {
     _ = amounts.get_or_insert(find_element(table, name), fraction.zero)
   }
 
   system = table.restricted_to(amounts.keys())
-  atoms = fraction.clear_denominators(amounts.values())
+  masses = known_masses.map(known => find_masses(known, system.elements))
+  parts = fraction.clear_denominators(amounts.values())
+  atoms = masses?.atoms_for(parts) else parts
   var addition: Addition? = none
   if added_name is some(name) {
     addition = Addition.of(atoms, find_element(system, name))
       else fail BadAlloy { problem: "the alloy is already pure {name}" }
   }
 
-  Alloy { elements: system.elements, atoms, phases: system.phases, addition }
+  Alloy { elements: system.elements, atoms, phases: system.phases, addition, masses }
 }
 
 // Returns the amounts by each element's position in the table.
@@ -86,4 +118,10 @@ fn find_element(table: PhaseTable, name: Str) -> Size {
   table.elements.find(name) else fail BadAlloy {
     problem: "the table has no element {name}, only {table.elements.join(", ")}",
   }
+}
+
+fn find_masses(known: MassTable, elements: [Text]) -> Masses {
+  Masses(elements.map(name => {
+    known.get(name) else fail BadAlloy { problem: "there's no mass for {name}" }
+  }))
 }

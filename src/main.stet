@@ -5,23 +5,29 @@ import system
 import ./alloy { BadAlloy }
 import ./brittleness
 import ./equilibrium { settle }
+import ./mass_table
 import ./phase_table
 import ./report
 import ./table_rows { BadTable }
 
 // Finds the mixture of phases that an alloy settles into, as in: settle phases.csv Fe=60 Ni=40
 data Options {
-  table: cli.File,  // CSV with columns phase, energy_per_atom, brittle, and one for each element
-  // the alloy, in parts by atoms: ELEMENT=NUMBER, or ELEMENT=bal for the rest of 100
+  // CSV with columns phase, energy_per_atom, brittle, and one for each element
+  table: cli.File,
+  // the alloy, in parts by atoms or by weight: ELEMENT=NUMBER, or ELEMENT=bal for the rest of 100
   amounts: Amounts,
-  add: Text?,       // follow the alloy as more and more of this element is added
-  stability: Bool,  // say whether each phase is stable, and if not, what it separates into
+  // follow the alloy as more and more of this element is added
+  add: Text?,
+  // say whether each phase is stable, and if not, what it separates into
+  stability: Bool,
+  // take and give all proportions by weight, using a CSV with columns element and mass
+  by_weight: cli.File?,
 }
 
 type Amounts = List<Text> where it.size > 0
 
 Options is cli.Cli {
-  table as "TABLE", amounts as "AMOUNT", add as "--add ELEMENT"
+  table as "TABLE", amounts as "AMOUNT", add as "--add ELEMENT", by_weight as "--by-weight MASSES"
 }
 
 table Exit     | code: u8 {
@@ -33,23 +39,28 @@ table Exit     | code: u8 {
 
 data Answer { sections: List<Text>, exit: Exit }
 
+data BadFile { name: Text, reason: BadTable }
+
+fn read_table<T: Owned>(file: cli.File, parse: fn(Str) -> T fails BadTable) -> T {
+  text = io.read_text(file.path())
+  parse(text) catch reason { fail BadFile { name: file.text(), reason } }
+}
+
 fn work_out(options: Options) -> Answer {
-  table = phase_table.parse(io.read_text(options.table.path()))
-  asked = alloy.parse(table, options.amounts, options.add)
+  table = read_table(options.table, phase_table.parse)
+  masses = options.by_weight.map(file => read_table(file, mass_table.parse))
+  asked = alloy.parse(table, options.amounts, options.add, masses)
   mixtures = settle(asked.phases, asked.atoms).mixtures()
-  var sections: List<Text> = [
-    report.heading(asked, table),
-    report.lowest_mixtures(asked.phases, mixtures),
-  ]
+  var sections: List<Text> = [report.heading(asked, table), report.lowest_mixtures(asked, mixtures)]
   if asked.addition is some(addition) {
     stages = addition.stages(asked.phases)
     element = asked.elements[addition.element]
-    sections.push(report.stages_of_addition(asked.phases, stages, element))
+    sections.push(report.stages_of_addition(asked, addition, stages))
     ranges = brittleness.ranges(proof_only(addition), asked.phases, stages)
-    sections.push(report.free_ranges(ranges, element))
+    sections.push(report.free_ranges(asked.reported_ranges(addition, ranges), element))
   }
 
-  if options.stability { sections.push(report.verdicts(asked.phases)) }
+  if options.stability { sections.push(report.verdicts(asked)) }
   Answer { sections, exit: if mixtures.is_empty() { :out_of_reach } else { :settled } }
 }
 
@@ -62,7 +73,7 @@ fn main() -> u8 {
   answer = work_out(options) catch e {
     return complain(:bad_input, match e {
       io.Error(error) => "{error}"
-      BadTable(bad) => "{options.table.text()}, line {bad.line}: {bad.problem}"
+      BadFile(bad) => "{bad.name}, line {bad.reason.line}: {bad.reason.problem}"
       BadAlloy(bad) => bad.problem
     })
   }

@@ -16,6 +16,7 @@ const plain_table = """
   """
 
 const springs_table: Str = embed "../examples/springs.csv"
+const real_masses: Str = embed "../examples/masses.csv"
 
 const tied_table = """
   phase,energy_per_atom,brittle,A,B
@@ -33,6 +34,7 @@ fn with_tool(scene: fn()) {
       ("tied", tied_table),
       ("bad", "{tied_table}\nB,0,no,,1"),
       ("springs", springs_table),
+      ("masses", real_masses),
     ],
     scene,
   )
@@ -330,6 +332,175 @@ test "refuses two balances, or one beside more than 100" with scenarios {
       == refused("the amounts beside the balance are over 100: they make 100.{"0".repeat(29)}1")
     expect run_command("springs Fe=bal Ni=40 Cr=bal")
       == refused("Fe and Cr can't both be the balance")
+  })
+}
+
+test "by weight, the springs' alloy is brittle above 9.81% Ti, and not 11.76%" with scenarios {
+  with_tool(() => {
+    expect run_command("springs Fe=bal Ni=40 --add Ti --by-weight masses") == printed("""
+      Alloy: Fe 60%, Ni 40%, Ti 0%. All proportions are by weight.
+      By atoms: Fe 58693/95923 (~61.19%), Ni 37230/95923 (~38.81%), Ti 0%.
+      Left out: 3 phases with Cr.
+
+      Lowest energy: -26061/479615 (~-0.05434) per atom
+        Fe 64389/293465 (~21.94%) + FeNi 229076/293465 (~78.06%)
+
+      Adding Ti, while the other elements keep their ratio:
+        At Ti 0%: start, Ni3Ti appears
+            Fe 64389/293465 (~21.94%) + FeNi 229076/293465 (~78.06%)
+        Then
+            Fe + FeNi + Ni3Ti
+        At Ti 95734/976129 (~9.808%): FeNi vanishes, Fe2Ti [brittle] appears
+            Fe 528237/976129 (~54.12%) + Ni3Ti 447892/976129 (~45.88%)
+        Then
+            Fe + Ni3Ti + Fe2Ti [brittle]
+        At Ti 3997516771/14923218721 (~26.79%): Fe vanishes, NiTi appears
+            Ni3Ti 5558339720/14923218721 (~37.25%) + Fe2Ti [brittle] 9364879001/14923218721 (~62.75%)
+        Then
+            Ni3Ti + NiTi + Fe2Ti [brittle]
+        At Ti 6373634651/17299336601 (~36.84%): Ni3Ti vanishes, Ti appears
+            NiTi 7934457600/17299336601 (~45.87%) + Fe2Ti [brittle] 9364879001/17299336601 (~54.13%)
+        Then
+            Ti + NiTi + Fe2Ti [brittle]
+        At Ti 100%: NiTi vanishes, Fe2Ti [brittle] vanishes, end
+            Ti 100%
+
+      Free of brittle phases:
+        0% <= Ti <= 95734/976129 (~9.808%)
+        Ti = 100% exactly
+      """)
+  })
+}
+
+test "ties, verdicts and uncertain ranges are by weight too" with scenarios {
+  with_tool(() => {
+    write_file(
+      "t.csv",
+      """
+        phase,energy_per_formula,brittle,A,B,C
+        A,0,no,1,,
+        B,0,no,,1,
+        A3B,-2,no,3,1,
+        AB,-1,yes,1,1,
+        AB3,-2,no,1,3,
+        A2B,-0.9,no,2,1,
+        AC,-5,yes,1,,1
+        """,
+    )
+    write_file("m.csv", "Mass, name, Element\n\n10, light, A\n30, heavy, B\n7/2, unused, Xx\n")
+    expect run_command("t.csv A=9 B=1 --add B --stability --by-weight m.csv") == printed("""
+      Alloy: A 90%, B 10%. All proportions are by weight.
+      By atoms: A 27/28 (~96.43%), B 1/28 (~3.571%).
+      Left out: 1 phase with C.
+
+      Lowest energy: -1/14 (~-0.07143) per atom
+        A 80% + A3B 20%
+
+      Adding B, while the other elements keep their ratio:
+        At B 10%: start
+            A 80% + A3B 20%
+        Then
+            A + A3B
+        At B 50%: A vanishes, AB [brittle] appears, AB3 appears
+            A3B 100%
+        Then
+            A3B + AB [brittle]
+         or A3B + AB3
+        At B 75%: the tied mixtures change
+            A3B 37.5% + AB3 62.5%
+         or AB [brittle] 100%
+        Then
+            A3B + AB3
+         or AB [brittle] + AB3
+        At B 90%: A3B vanishes, AB [brittle] vanishes, B appears
+            AB3 100%
+        Then
+            B + AB3
+        At B 100%: AB3 vanishes, end
+            B 100%
+
+      Free of brittle phases:
+        10% <= B <= 50%
+        90% <= B <= 100%
+      Uncertain, since a brittle mixture ties with one that isn't:
+        50% < B < 90%
+
+      Each phase, at its own composition:
+        A: stable
+        B: stable
+        A3B: stable
+        AB [brittle]: stable, but ties exactly with
+            A3B 37.5% + AB3 62.5%
+        AB3: stable
+        A2B: unstable, 0.2 per atom above
+            A3B 60% + AB [brittle] 40%
+         or A3B 75% + AB3 25%
+      """)
+  })
+}
+
+test "an addition by weight can start from an alloy that no mixture makes" with scenarios {
+  with_tool(() => {
+    write_file(
+      "t.csv",
+      "phase,energy_per_atom,brittle,A,B\nAB,-1,no,1,1\nAB3,-0.75,no,1,3\nB,0,yes,,1\n",
+    )
+    write_file("m.csv", "element,mass\nA,60\nB,20\n")
+    expect run_command("t.csv A=1 --add B --by-weight m.csv") == printed(
+      """
+        Alloy: A 100%, B 0%. All proportions are by weight.
+        By atoms: A 100%, B 0%.
+
+        No mixture of the table's phases has this composition.
+
+        Adding B, while the other elements keep their ratio:
+          At B 0%: start
+              no mixture has this composition
+          Then
+              no mixture has this composition
+          At B 25%: AB appears, AB3 appears
+              AB 100%
+          Then
+              AB + AB3
+          At B 50%: AB vanishes, B [brittle] appears
+              AB3 100%
+          Then
+              AB3 + B [brittle]
+          At B 100%: AB3 vanishes, end
+              B [brittle] 100%
+
+        Free of brittle phases:
+          25% <= B <= 50%
+        """,
+      1,
+    )
+  })
+}
+
+test "just the elements that are named or added need a mass" with scenarios {
+  with_tool(() => {
+    write_file("m.csv", "element,mass\nFe,55.845\nNi,58.693\n")
+    expect run_command("springs Fe=60 Ni=40 --stability --by-weight m.csv").exit_code == 0
+    for (arguments, first) in [
+      ("Fe=60 Ni=40 --add Ti", "Ti"),
+      ("Fe=60 Ti=0 Cr=1", "Ti"),
+      ("--add Ti Fe=100 Cr=bal", "Cr"),
+    ] {
+      expect run_command("springs {arguments} --by-weight m.csv")
+        == refused("there's no mass for {first}")
+    }
+  })
+}
+
+test "bad masses are refused by their own file's name, even for a row that isn't used"
+    with scenarios {
+  with_tool(() => {
+    write_file("m.csv", "element,mass\nFe,55.845\nNi,58.693\nW,0\n")
+    expect run_command("springs Fe=60 Ni=40 --by-weight m.csv")
+      == refused("m.csv, line 4: the mass of W has to be a number above 0")
+    expect run_command("springs Fe=1 --by-weight x") == refused("\"x\": no such file or folder")
+    expect run_command("bad A=1 --by-weight masses")
+      == refused("bad, line 5: there's already a phase called B")
   })
 }
 

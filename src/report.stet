@@ -1,16 +1,21 @@
 // Puts the answers into words. Each public function returns one section, with no final newline.
-import ./addition { Stage, changes_at }
+import ./addition { Addition, Stage, changes_at }
 import ./alloy { Alloy }
 import ./brittleness { Interval, Ranges }
+import ./fraction { Fraction }
 import ./mixture { Mixture, Phase, shares }
 import ./phase_table { PhaseTable }
 import ./stability { judge }
 
 pub fn heading(alloy: Alloy, table: PhaseTable) -> Text {
-  var amounts = List<Text>()
-  for at, share in shares(alloy.atoms) { amounts.push("{alloy.elements[at]} {share.percent()}") }
+  by_atoms = composition(alloy.elements, shares(alloy.atoms))
+  var text = if alloy.masses is some(masses) {
+    by_weight = composition(alloy.elements, masses.shares(alloy.atoms))
+    "Alloy: {by_weight}. All proportions are by weight.\nBy atoms: {by_atoms}."
+  } else {
+    "Alloy: {by_atoms}. All proportions are by atoms."
+  }
 
-  var text = "Alloy: {amounts.join(", ")}. All proportions are by atoms."
   left_out = table.phases.size - alloy.phases.size
   if left_out > 0 {
     others = table.elements.filter(element => not alloy.elements.has(element))
@@ -20,30 +25,35 @@ pub fn heading(alloy: Alloy, table: PhaseTable) -> Text {
   text
 }
 
-pub fn lowest_mixtures(phases: [Phase], mixtures: [Mixture]) -> Text {
+fn composition(elements: [Text], amounts: [Fraction]) -> Text {
+  List.filled_by(elements.size, at => "{elements[at]} {amounts[at].percent()}").join(", ")
+}
+
+pub fn lowest_mixtures(alloy: Alloy, mixtures: [Mixture]) -> Text {
   first = mixtures.first() else return "No mixture of the table's phases has this composition."
-  var lines: List<Text> = ["Lowest energy: {first.energy_per_atom(phases)} per atom"]
+  var lines: List<Text> = ["Lowest energy: {first.energy_per_atom(alloy.phases)} per atom"]
   if mixtures.size > 1 {
     lines.push("{mixtures.size} mixtures tie exactly, as does any blend of them:")
   }
 
-  for mixture in mixtures { lines.push("  {with_proportions(phases, mixture)}") }
+  for mixture in mixtures { lines.push("  {with_proportions(alloy, mixture)}") }
   lines.join("\n")
 }
 
-pub fn verdicts(phases: [Phase]) -> Text {
+pub fn verdicts(alloy: Alloy) -> Text {
+  phases = alloy.phases
   var lines: List<Text> = ["Each phase, at its own composition:"]
   for at, phase in phases {
     match judge(phases, at) {
       :stable => lines.push("  {label(phase)}: stable")
       :tied(others) => {
         lines.push("  {label(phase)}: stable, but ties exactly with")
-        lines.append(mixture_lines(phases, others))
+        lines.append(mixture_lines(alloy, others))
       }
       :unstable(lower) => {
         excess = phase.energy_per_atom().sub(lower[0].energy_per_atom(phases))
         lines.push("  {label(phase)}: unstable, {excess} per atom above")
-        lines.append(mixture_lines(phases, lower))
+        lines.append(mixture_lines(alloy, lower))
       }
     }
   }
@@ -51,12 +61,15 @@ pub fn verdicts(phases: [Phase]) -> Text {
   lines.join("\n")
 }
 
-pub fn stages_of_addition(phases: [Phase], stages: [Stage], element: Str) -> Text {
+pub fn stages_of_addition(alloy: Alloy, addition: Addition, stages: [Stage]) -> Text {
+  phases = alloy.phases
+  element = alloy.elements[addition.element]
   var lines: List<Text> = ["Adding {element}, while the other elements keep their ratio:"]
   for at, stage in stages {
     if stage.is_point() {
-      lines.push("  At {element} {stage.from.percent()}: {events(phases, stages, at).join(", ")}")
-      lines.append(mixture_lines(phases, stage.mixtures))
+      share = alloy.reported_share(addition, stage.from)
+      lines.push("  At {element} {share.percent()}: {events(phases, stages, at).join(", ")}")
+      lines.append(mixture_lines(alloy, stage.mixtures))
     } else {
       lines.push("  Then")
       lines.append(alternatives(stage.mixtures.map(mixture => names_only(phases, mixture))))
@@ -102,8 +115,8 @@ fn bound_sign(is_included: Bool) -> Str {
   if is_included { "<=" } else { "<" }
 }
 
-fn mixture_lines(phases: [Phase], tied: [Mixture]) -> List<Text> {
-  alternatives(tied.map(mixture => with_proportions(phases, mixture)))
+fn mixture_lines(alloy: Alloy, tied: [Mixture]) -> List<Text> {
+  alternatives(tied.map(mixture => with_proportions(alloy, mixture)))
 }
 
 fn alternatives(choices: [Text]) -> List<Text> {
@@ -123,10 +136,10 @@ fn names_only(phases: [Phase], mixture: Mixture) -> Text {
   mixture.parts.map(part => label(phases[part.phase])).join(" + ")
 }
 
-fn with_proportions(phases: [Phase], mixture: Mixture) -> Text {
+fn with_proportions(alloy: Alloy, mixture: Mixture) -> Text {
   var terms = List<Text>()
-  for at, proportion in mixture.proportions(phases) {
-    terms.push("{label(phases[mixture.parts[at].phase])} {proportion.percent()}")
+  for at, proportion in alloy.reported_proportions(mixture) {
+    terms.push("{label(alloy.phases[mixture.parts[at].phase])} {proportion.percent()}")
   }
 
   terms.join(" + ")
