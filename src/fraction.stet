@@ -63,6 +63,10 @@ pub fn Fraction.mul(self, other: Fraction) -> Fraction {
   Fraction(@numerator.mul(other.numerator), @denominator.mul(other.denominator))
 }
 
+pub fn Fraction.div(self, other: Fraction) -> Fraction {
+  Fraction(@numerator.mul(other.denominator), @denominator.mul(other.numerator))
+}
+
 // Returns whole numbers that are in the same ratio as the fractions.
 pub fn clear_denominators(fractions: [Fraction]) -> List<Integer> {
   var multiple = Integer.from_int(1)

@@ -49,6 +49,7 @@ test "arithmetic agrees with Ints" (a: i16, b: Denominator, c: i16, d: Denominat
   expect left.add(right) == Fraction.of_ints(a * d + c * b, b * d)
   expect left.sub(right) == Fraction.of_ints(a * d - c * b, b * d)
   expect left.mul(right) == Fraction.of_ints(Int(a) * c, b * d)
+  if c != 0 { expect left.div(right) == Fraction.of_ints(a * d, b * c) }
   expect left.is_below(right) == (a * d < c * b)
 }
 

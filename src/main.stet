@@ -2,13 +2,16 @@
 import cli
 import io
 import system
+import ./addition { Stage }
 import ./alloy { BadAlloy }
 import ./brittleness
 import ./equilibrium { settle }
+import ./fraction { Fraction }
 import ./mass_table
 import ./phase_table
 import ./report
 import ./table_rows { BadTable }
+import ./weighing
 
 // Finds the mixture of phases that an alloy settles into, as in: settle phases.csv Fe=60 Ni=40
 data Options {
@@ -22,12 +25,18 @@ data Options {
   stability: Bool,
   // take and give all proportions by weight, using a CSV with columns element and mass
   by_weight: cli.File?,
+  // with --by-weight, say what to weigh out for this total weight of the alloy, in any unit
+  melt: Text?,
 }
 
 type Amounts = List<Text> where it.size > 0
 
 Options is cli.Cli {
-  table as "TABLE", amounts as "AMOUNT", add as "--add ELEMENT", by_weight as "--by-weight MASSES"
+  table as "TABLE",
+  amounts as "AMOUNT",
+  add as "--add ELEMENT",
+  by_weight as "--by-weight MASSES",
+  melt as "--melt WEIGHT"
 }
 
 table Exit     | code: u8 {
@@ -46,12 +55,21 @@ fn read_table<T: Owned>(file: cli.File, parse: fn(Str) -> T fails BadTable) -> T
   parse(text) catch reason { fail BadFile { name: file.text(), reason } }
 }
 
+fn read_melt(options: Options) -> Fraction? {
+  weight = try options.melt
+  if options.by_weight is none { fail BadAlloy { problem: "--melt needs --by-weight" } }
+  fraction.parse_positive(weight)
+    else fail BadAlloy { problem: "--melt needs a number above 0, but got {weight}" }
+}
+
 fn work_out(options: Options) -> Answer {
+  melt = read_melt(options)
   table = read_table(options.table, phase_table.parse)
   masses = options.by_weight.map(file => read_table(file, mass_table.parse))
   asked = alloy.parse(table, options.amounts, options.add, masses)
   mixtures = settle(asked.phases, asked.atoms).mixtures()
   var sections: List<Text> = [report.heading(asked, table), report.lowest_mixtures(asked, mixtures)]
+  var stages = List<Stage>()
   if asked.addition is some(addition) {
     stages = addition.stages(asked.phases)
     element = asked.elements[addition.element]
@@ -61,6 +79,10 @@ fn work_out(options: Options) -> Answer {
   }
 
   if options.stability { sections.push(report.verdicts(asked)) }
+  if melt is some(weight) {
+    sections.push(report.to_weigh_out(weighing.plan(weight, asked, stages), asked.elements))
+  }
+
   Answer { sections, exit: if mixtures.is_empty() { :out_of_reach } else { :settled } }
 }
 

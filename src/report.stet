@@ -6,6 +6,7 @@ import ./fraction { Fraction }
 import ./mixture { Mixture, Phase, shares }
 import ./phase_table { PhaseTable }
 import ./stability { judge }
+import ./weighing { Weighing }
 
 pub fn heading(alloy: Alloy, table: PhaseTable) -> Text {
   by_atoms = composition(alloy.elements, shares(alloy.atoms))
@@ -113,6 +114,16 @@ fn range(interval: Interval, element: Str) -> Text {
 
 fn bound_sign(is_included: Bool) -> Str {
   if is_included { "<=" } else { "<" }
+}
+
+pub fn to_weigh_out(weighing: Weighing, elements: [Text]) -> Text {
+  weights = List.filled_by(elements.size, at => "{elements[at]} {weighing.weights[at]}")
+  var lines: List<Text> = ["To weigh out, for a melt of {weighing.melt}:", "  {weights.join(", ")}"]
+  for each in weighing.top_ups {
+    lines.push("  To reach {elements[each.element]} {each.share.percent()}, add {each.weight}")
+  }
+
+  lines.join("\n")
 }
 
 fn mixture_lines(alloy: Alloy, tied: [Mixture]) -> List<Text> {

@@ -27,6 +27,11 @@ END
 expect_exit 0 "$PROGRAM" phases.csv Fe=1 Ni=1
 expect_text out 'Fe 1/3 (~33.33%) + FeNi3 2/3 (~66.67%)'
 
+printf 'element,mass\nFe,56\nNi,56/3\n' > masses.csv
+expect_exit 0 "$PROGRAM" phases.csv Fe=bal Ni=10 --by-weight masses.csv --melt 50
+expect_text out 'Fe 80% + FeNi3 20%'
+expect_text out 'Fe 45, Ni 5'
+
 expect_exit 1 "$PROGRAM" phases.csv Ni=1
 expect_text out 'No mixture'
 
