@@ -9,8 +9,11 @@ pub const element_names: List<Text> = ["Fe", "Ni", "Cr", "Ti", "Mo", "Be"]
 pub data Question {
   element_count: Size,
   phases: List<Phase>,
-  amounts: List<(Size, Int)>,  // each element and its amount, in the order that they're given
+  amounts: List<(Size, Int)>,  // each element and its atoms, in the order that they're given
   added: Size?,
+  masses: List<Int>? = none,  // one for each of the table's elements, if it's asked by weight
+  balance: Size? = none,
+  melt: (Int, Int)? = none,  // a numerator and a denominator
 }
 
 pub fn Question.drawn(seed: u64) -> Question {
@@ -49,6 +52,20 @@ pub fn Question.aimed_at_compound(self, seed: u64) -> Question {
 
   var rng = random.new(seed)
   Question { ..self, amounts: rng.choice(hosts) else @amounts }
+}
+
+// Asks about the same alloy by weight, and perhaps with a balance and a melt.
+pub fn Question.by_weight(self, seed: u64) -> Question {
+  var rng = random.new(seed), question = copy self
+  question.masses = List.filled_by(@element_count, _ => rng.between(1, 30))
+  if rng.chance(0.5) { question.balance = @amounts[rng.below(@amounts.size)].0 }
+  if rng.chance(0.8) { question.melt = (rng.between(1, 500), rng.between(1, 4)) }
+  question
+}
+
+// Returns what an atom of the element counts for in a proportion.
+pub fn Question.measure_of(self, element: Int) -> Int {
+  if @masses is some(masses) { masses[element] } else { 1 }
 }
 
 // Returns how many atoms the alloy has of each of the table's elements.
@@ -135,14 +152,38 @@ fn row(amounts: [Text], other_cells: [Text], places: [Int]) -> Text {
   cells.join(",")
 }
 
-// Writes the arguments that come after the table's name.
+// Writes any masses as CSV. The seed chooses the order, and how each number is spelled.
+pub fn Question.masses_text(self, seed: u64) -> Text? {
+  var rng = random.new(seed), lines = List<Text>()
+  (divisor, places) = (rng.between(1, 5), [rng.below(2), rng.below(3)])
+  for element, mass in try @masses {
+    lines.push(row(["7"], [element_names[element], spelled(mass, divisor, edit rng)], places))
+  }
+
+  rng.shuffle(edit lines)
+  row(["density"], ["element", "mass"], places) + "\n" + lines.join("\n")
+}
+
+// Writes the arguments that come after the table's name. Any masses are in the file drawn_masses.
 pub fn Question.arguments(self, seed: u64) -> Text {
   var rng = random.new(seed)
   divisor = rng.between(1, 5)
-  var words: List<Text> = @amounts.map(
-    ((element, amount)) => "{element_names[element]}={spelled(amount, divisor, edit rng)}"
-  )
+  whole = @amounts.sum(((element, atoms)) => atoms * @measure_of(element))
+  var words = List<Text>()
+  for (element, atoms) in @amounts {
+    parts = atoms * @measure_of(element)
+    amount = match @balance {
+      none => spelled(parts, divisor, edit rng)
+      some(balance) if balance == element => "bal"
+      some(_) => spelled(100 * parts, whole, edit rng)
+    }
+
+    words.push("{element_names[element]}={amount}")
+  }
+
   if @added is some(element) { words.push("--add {element_names[element]}") }
+  if @masses is not none { words.push("--by-weight drawn_masses") }
+  if @melt is some((top, bottom)) { words.push("--melt {spelled(top, bottom, edit rng)}") }
   words.join(" ")
 }
 

@@ -673,6 +673,7 @@ fn expect_model_report(question: Question, spelling: u64, with_stability: Bool) 
   option = if with_stability { " --stability" } else { "" }
   with_tool(() => {
     write_file("drawn", question.table_text(spelling))
+    if question.masses_text(spelling) is some(text) { write_file("drawn_masses", text) }
     expect run_command("drawn {question.arguments(spelling)}{option}")
       == printed(expected.text, expected.exit_code)
   })
@@ -693,12 +694,26 @@ test "prints the model's points and ranges through a compound" (seed: u64) with 
   expect_model_report(Question.drawn(seed).aimed_at_compound(seed), seed, false)
 }
 
+test "prints the model's mixtures and verdicts by weight" (seed: u64, spelling: u64)
+    with scenarios {
+  set_time_limit(120s)
+  question = Question.drawn(seed).by_weight(spelling)
+  expect_model_report(Question { ..question, added: none }, spelling, true)
+}
+
+test "prints the model's points, ranges and additions by weight" (seed: u64, spelling: u64)
+    with scenarios {
+  set_time_limit(120s)
+  expect_model_report(Question.drawn(seed).by_weight(spelling), spelling, false)
+}
+
 test "the drawn questions reach every kind of line, with both options" with scenarios {
   set_time_limit(120s)
   var reports = ""
   for seed in u64(0)..40 {
     question = Question.drawn(seed)
     expect_model_report(question, seed, true)
+    expect_model_report(question.by_weight(seed), seed, true)
     reports += expected_report(question, true).text
   }
 
@@ -752,5 +767,86 @@ test "the events lead to each point's phases, and on to the next range's" (seed:
   with_tool(() => {
     write_file("drawn", question.table_text(seed))
     expect_events_explain_phases(section("drawn {question.arguments(seed)}", 2))
+  })
+}
+
+// Reads the number that the text starts with, such as "12.5%" or "1/3 (~33.33%)".
+fn number_in(text: Str) -> Fraction {
+  fraction.parse(text.cut(' ').0.replace("%", "e-2")) else panic("the text starts with a number")
+}
+
+// Reads a list such as "Fe 25%, Ni 75%".
+fn amounts_in(list: Str) -> Map<Text, Fraction> {
+  var amounts = Map<Text, Fraction>()
+  for item in list.trim().trim_suffix(".").split_text(", ") {
+    (name, some(number)) = item.cut(' ') else panic("an element has an amount")
+    amounts[name] = number_in(number)
+  }
+
+  amounts
+}
+
+fn as_arguments(amounts: Map<Text, Fraction>) -> Text {
+  amounts.map((name, amount) => "{name}={amount.numerator}/{amount.denominator}").join(" ")
+}
+
+// Returns the words under a report's heading, with % in place of each proportion.
+fn without_proportions(printed_report: Str) -> List<Text> {
+  (_, some(body)) = printed_report.cut_text("\n\n") else panic("a report has several sections")
+  var words = List<Text>()
+  for word in body.words() {
+    if word.contains("%)") { _ = words.pop() }
+    words.push(if word.contains("%") { "%" } else { word })
+  }
+
+  words
+}
+
+test "with real masses, just the proportions differ from that alloy's by atoms" (seed: u64)
+    with scenarios {
+  set_time_limit(120s)
+  question = Question.drawn(seed)
+  added = element_names[question.added else panic("the question has an addition")]
+  with_tool(() => {
+    write_file("drawn", question.table_text(seed))
+    by_weight = run_command("drawn {question.arguments(seed)} --stability --by-weight masses")
+    atoms = amounts_in(by_weight.stdout.lines()[1].trim_prefix("By atoms: "))
+    by_atoms = run_command("drawn {as_arguments(atoms)} --add {added} --stability")
+    expect by_weight.exit_code == by_atoms.exit_code
+    expect without_proportions(by_weight.stdout) == without_proportions(by_atoms.stdout)
+  })
+}
+
+fn total_of(weights: Map<Text, Fraction>) -> Fraction {
+  var sum = fraction.zero
+  for _, weight in weights { sum = sum.add(weight) }
+  sum
+}
+
+test "weighing out as I'm told makes my melt, and then reaches each point" (seed: u64)
+    with scenarios {
+  set_time_limit(120s)
+  question = Question.drawn(seed)
+  added = element_names[question.added else panic("the question has an addition")]
+  with_tool(() => {
+    write_file("drawn", question.table_text(seed))
+    text = run_command("drawn {question.arguments(seed)} --by-weight masses --melt 2.5").stdout
+    lines = text.split_text("\n\n").list()[4].lines()
+    weights = amounts_in(lines[1])
+    expect total_of(weights) == Fraction.of_ints(5, 2)
+    for name, share in amounts_in(text.trim_prefix("Alloy: ").cut_text(" All ").0) {
+      expect weights.get(name) == share.mul(total_of(weights))
+    }
+
+    points =
+      text.split_text("\n  At {added} ").list()[1..].map(point => number_in(point.cut(':').0))
+    reached = lines[2..].map(line => {
+      extra = number_in(line.split_text(", add ").list()[1])
+      expect extra.sign() > 0
+      held = weights.get(added) else panic("the heading has the added element")
+      held.add(extra).div(total_of(weights).add(extra))
+    })
+
+    expect reached == points[1..points.size - 1]
   })
 }

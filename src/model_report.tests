@@ -53,12 +53,25 @@ fn label(phase: Phase) -> Text {
   phase.name + if phase.is_brittle { " [brittle]" } else { "" }
 }
 
-fn proportions(way: Way, phases: [Phase]) -> Text {
-  atoms = atoms_by_phase(way, phases)
+// Returns each element's atoms, or their weight if the question is by weight.
+fn measured(counts: [i128], question: Question) -> List<i128> {
+  List.filled_by(counts.size, element => counts[element] * question.measure_of(element))
+}
+
+fn starting_amounts(question: Question) -> List<i128> {
+  measured(question.counts().map(count => i128(count)), question)
+}
+
+fn proportions(way: Way, question: Question) -> Text {
+  phases = way.phases.map(phase => question.phases[phase])
+  amounts = List.filled_by(phases.size, at => {
+    measured(phases[at].atoms.map(count => way.units[at] * small(count)), question).sum()
+  })
+
   List
     .filled_by(
-      atoms.size,
-      at => "{label(phases[way.phases[at]])} {Ratio(atoms[at], atoms.sum()).percent()}",
+      phases.size,
+      at => "{label(phases[at])} {Ratio(amounts[at], amounts.sum()).percent()}",
     )
     .join(" + ")
 }
@@ -81,12 +94,22 @@ fn is_left_out(phase: Phase, question: Question) -> Bool {
   }
 }
 
+fn composition(question: Question) -> Text {
+  amounts = starting_amounts(question)
+  named_elements(question)
+    .map(element => "{element_names[element]} {Ratio(amounts[element], amounts.sum()).percent()}")
+    .join(", ")
+}
+
 fn heading(question: Question) -> Text {
-  (counts, named) = (question.counts(), named_elements(question))
-  amounts = named.map(
-    element => "{element_names[element]} {Ratio(counts[element], counts.sum()).percent()}"
-  )
-  text = "Alloy: {amounts.join(", ")}. All proportions are by atoms."
+  named = named_elements(question)
+  var text = "Alloy: {composition(question)}. All proportions are by "
+  text += if question.masses is none {
+    "atoms."
+  } else {
+    "weight.\nBy atoms: {composition(Question { ..question, masses: none })}."
+  }
+
   left_out = question.phases.count(phase => is_left_out(phase, question))
   if left_out == 0 { return text }
 
@@ -98,7 +121,8 @@ fn heading(question: Question) -> Text {
   "{text}\nLeft out: {left_out} phase{if left_out > 1 { "s" } else { "" }} with {others.join(" or ")}."
 }
 
-fn lowest(ways: [Way], phases: [Phase]) -> Text {
+fn lowest(ways: [Way], question: Question) -> Text {
+  phases = question.phases
   last = ways.last() else return "No mixture of the table's phases has this composition."
   var text =
     "Lowest energy: {Ratio(last.energy, atoms_by_phase(last, phases).sum()).number()} per atom"
@@ -106,14 +130,14 @@ fn lowest(ways: [Way], phases: [Phase]) -> Text {
     text += "\n{ways.size} mixtures tie exactly, as does any blend of them:"
   }
 
-  for way in ways { text += "\n  {proportions(way, phases)}" }
+  for way in ways { text += "\n  {proportions(way, question)}" }
   text
 }
 
-fn verdict(at: Int, phases: [Phase]) -> Text {
-  phase = phases[at]
-  ways = lowest_ways(phases, phase.atoms)
-  others = ways.filter(way => way.phases != [at]).map(way => proportions(way, phases))
+fn verdict(at: Int, question: Question) -> Text {
+  phase = question.phases[at]
+  ways = lowest_ways(question.phases, phase.atoms)
+  others = ways.filter(way => way.phases != [at]).map(way => proportions(way, question))
   if others.is_empty() { return "stable" }
   if others.size < ways.size { return "stable, but ties exactly with\n{choices(others)}" }
   excess = Ratio(
@@ -127,7 +151,7 @@ fn verdicts(question: Question) -> Text {
   var text = "Each phase, at its own composition:"
   for at, phase in question.phases {
     if is_left_out(phase, question) { continue }
-    text += "\n  {label(phase)}: {verdict(at, question.phases)}"
+    text += "\n  {label(phase)}: {verdict(at, question)}"
   }
 
   text
@@ -210,6 +234,15 @@ fn pieces_of(question: Question, element: Size) -> List<Piece> {
   pieces
 }
 
+// Returns the added element's share as it's printed, given its share of the atoms.
+fn measured_share(share: Ratio, question: Question, element: Size) -> Ratio {
+  counts = question.counts()
+  var atoms = counts.map(count => count * (share.bottom - share.top))
+  atoms[element] = share.top * (counts.sum() - counts[element])
+  amounts = measured(atoms, question)
+  Ratio(amounts[element], amounts.sum())
+}
+
 fn events(pieces: [Piece], at: Int, phases: [Phase]) -> Text {
   here = pieces[at]
   (before, after) = (pieces.get(at - 1) else here, pieces.get(at + 1) else here)
@@ -230,12 +263,13 @@ fn events(pieces: [Piece], at: Int, phases: [Phase]) -> Text {
   if told.is_empty() { "the tied mixtures change" } else { told.join(", ") }
 }
 
-fn course(pieces: [Piece], phases: [Phase], element: Str) -> Text {
+fn course(pieces: [Piece], question: Question, element: Str) -> Text {
+  phases = question.phases
   var text = "Adding {element}, while the other elements keep their ratio:"
   for at, each in pieces {
     if each.from == each.to {
       text += "\n  At {element} {each.from.percent()}: {events(pieces, at, phases)}"
-      text += "\n{choices(each.ways.map(way => proportions(way, phases)))}"
+      text += "\n{choices(each.ways.map(way => proportions(way, question)))}"
     } else {
       names = each.sets().map(set => set.map(phase => label(phases[phase])).join(" + "))
       text += "\n  Then\n{choices(names)}"
@@ -275,17 +309,46 @@ fn free_ranges(pieces: [Piece], phases: [Phase], element: Str) -> Text {
   "{text}\nUncertain, since a brittle mixture ties with one that isn't:{uncertain}"
 }
 
+fn weighing(melt: Ratio, pieces: [Piece], question: Question) -> Text {
+  amounts = starting_amounts(question)
+  weights = amounts.map(amount => Ratio(melt.top * amount, melt.bottom * amounts.sum()))
+  listed = named_elements(question).map(each => "{element_names[each]} {weights[each].number()}")
+  var text = "To weigh out, for a melt of {melt.number()}:\n  {listed.join(", ")}"
+  element = question.added else return text
+
+  // The other elements' weight doesn't change, so their share at a point gives the whole weight.
+  others = Ratio(melt.top * (amounts.sum() - amounts[element]), melt.bottom * amounts.sum())
+  for at in 2..pieces.size - 1 by 2 {
+    share = pieces[at].from
+    whole = Ratio(others.top * share.bottom, others.bottom * (share.bottom - share.top))
+    gain = Ratio(whole.top * melt.bottom - melt.top * whole.bottom, whole.bottom * melt.bottom)
+    text += "\n  To reach {element_names[element]} {share.percent()}, add {gain.number()}"
+  }
+
+  text
+}
+
 pub data Report { text: Text, exit_code: u8 }
 
 pub fn expected_report(question: Question, with_stability: Bool) -> Report {
   ways = lowest_ways(question.phases, atoms_of(question.counts()))
-  var sections: List<Text> = [heading(question), lowest(ways, question.phases)]
+  var sections: List<Text> = [heading(question), lowest(ways, question)]
+  var pieces = List<Piece>()
   if question.added is some(element) {
-    pieces = pieces_of(question, element)
-    sections.push(course(pieces, question.phases, element_names[element]))
+    pieces = pieces_of(question, element).map(each => Piece {
+      ..each,
+      from: measured_share(each.from, question, element),
+      to: measured_share(each.to, question, element),
+    })
+
+    sections.push(course(pieces, question, element_names[element]))
     sections.push(free_ranges(pieces, question.phases, element_names[element]))
   }
 
   if with_stability { sections.push(verdicts(question)) }
+  if question.melt is some((top, bottom)) {
+    sections.push(weighing(Ratio(top, bottom), pieces, question))
+  }
+
   Report { text: sections.join("\n\n"), exit_code: if ways.is_empty() { 1 } else { 0 } }
 }
