@@ -10,6 +10,11 @@ pub spec fn Fraction.is_ratio(self, top: Int, bottom: Int) -> Bool {
   bottom != 0 and @numerator.value() * bottom == top * @denominator.value()
 }
 
+pub proof fn ratios_agree(both: Fraction, a: Int, b: Int, c: Int, d: Int) {
+  require both.is_ratio(a, b), both.is_ratio(c, d)
+  claim a * d == c * b
+}
+
 // This is positive if the other is larger, and 0 if they're equal.
 pub spec fn Fraction.gap_to(self, other: Fraction) -> Int {
   other.numerator.value() * @denominator.value() - @numerator.value() * other.denominator.value()
@@ -67,10 +72,21 @@ pub fn Fraction.div(self, other: Fraction) -> Fraction {
   Fraction(@numerator.mul(other.denominator), @denominator.mul(other.numerator))
 }
 
+pub spec fn are_in_same_ratio(fractions: [Fraction], numbers: [Integer]) -> Bool {
+  numbers.size == fractions.size and any unit: Integer {
+    unit.value() > 0
+      and every at, each in fractions { each.is_ratio(numbers[at].value(), unit.value()) }
+  }
+}
+
 // Returns whole numbers that are in the same ratio as the fractions.
 pub fn clear_denominators(fractions: [Fraction]) -> List<Integer> {
+  claim are_in_same_ratio(fractions, result)
+
   var multiple = Integer.from_int(1)
   for each in fractions {
+    invariant multiple.value() > 0
+
     missing_factor = Fraction(multiple, each.denominator).denominator
     multiple = multiple.mul(missing_factor)
   }

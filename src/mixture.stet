@@ -125,6 +125,9 @@ pub fn total(counts: [Integer]) -> Integer {
 
 // Returns each count's share of their total.
 pub fn shares(counts: [Integer]) -> List<Fraction> {
+  claim result.size == counts.size
+  claim every at, share in result { share.is_ratio(value_at(counts, at), total_value(counts)) }
+
   whole = total(counts)
   counts.map(count => Fraction(count, whole))
 }
