@@ -13,11 +13,13 @@ part proofs/addition
 
 // The added element's share of the atoms goes from `start` to 1. The other elements, which are the
 // host, keep their ratio.
-pub type Addition { host: Atoms, pub readonly element: Size, start: Fraction }
+pub type Addition { pub readonly host: Atoms, pub readonly element: Size, start: Fraction }
   claim @element < @host.size and @host[@element].value() == 0 and total_value(@host) != 0
+  claim every count in @host { count.value() >= 0 }
 
 // Returns none if the alloy has no other element, so that adding this one changes nothing.
 pub fn Addition.of(alloy: [Integer], element: Size) -> Addition? {
+  require alloy.all(count => count.sign() >= 0)
   claim if result is some(addition) { addition.element == element and addition.starts_from(alloy) }
 
   var host = copy alloy

@@ -20,6 +20,18 @@ pub spec fn Fraction.gap_to(self, other: Fraction) -> Int {
   other.numerator.value() * @denominator.value() - @numerator.value() * other.denominator.value()
 }
 
+pub proof fn ratios_compare(first: Fraction, a: Int, b: Int, second: Fraction, c: Int, d: Int) {
+  require first.is_ratio(a, b), second.is_ratio(c, d), b > 0, d > 0
+  claim first.gap_to(second).sign() == (c * b - a * d).sign()
+
+  prove first.gap_to(second) * (b * d)
+    == (c * b - a * d) * (first.denominator.value() * second.denominator.value())
+}
+
+pub spec fn Fraction.is_from_0_to_1(self) -> Bool {
+  0 <= @numerator.value() <= @denominator.value()
+}
+
 pub const zero = Fraction.of_ints(0, 1)
 pub const one = Fraction.of_ints(1, 1)
 

@@ -4,7 +4,7 @@
 // afterward, so the masses have no say in what forms.
 import big { Integer }
 import ./addition { Addition }
-import ./brittleness { Interval, Ranges }
+import ./brittleness { Interval, Ranges, is_in }
 import ./fraction { Fraction }
 import ./mixture {
   Atoms, Mixture, Part, Phase, are_compositions, atoms_in, makes, shares, total_value, unit_atoms,
@@ -137,12 +137,36 @@ pub fn Masses.proportions(self, mixture: Mixture, phases: [Phase]) -> List<Fract
   proportions
 }
 
+// These are the added element's two shares of one composition.
+pub spec fn Masses.are_same_point(
+  self,
+  addition: Addition,
+  by_atoms: Fraction,
+  by_weight: Fraction,
+) -> Bool {
+  addition.host.size == @per_atom.size
+    and by_atoms.is_from_0_to_1()
+    and @is_share(by_weight, addition.element, addition.atoms_at(by_atoms))
+}
+
 // Returns the added element's share of the weight, when it has this share of the atoms.
 pub fn Masses.added_share(self, addition: Addition, by_atoms: Fraction) -> Fraction {
+  require addition.host.size == @per_atom.size
+  require by_atoms.sign() >= 0, by_atoms.numerator.compare(by_atoms.denominator) <= 0
+  claim @are_same_point(addition, by_atoms, result)
+
   @share_of(addition.element, addition.alloy_at(by_atoms))
 }
 
 pub fn Masses.ranges(self, addition: Addition, by_atoms: Ranges) -> Ranges {
+  // A composition is in a range by weight just if it is by atoms.
+  claim every share: Fraction, by_weight: Fraction {
+    if @are_same_point(addition, share, by_weight) {
+      is_in(result.free, by_weight) == is_in(by_atoms.free, share)
+        and is_in(result.uncertain, by_weight) == is_in(by_atoms.uncertain, share)
+    }
+  }
+
   Ranges {
     free: by_atoms.free.map(interval => @interval(addition, interval)),
     uncertain: by_atoms.uncertain.map(interval => @interval(addition, interval)),
@@ -151,9 +175,20 @@ pub fn Masses.ranges(self, addition: Addition, by_atoms: Ranges) -> Ranges {
 
 // The two shares rise together, so it's enough to convert the ends.
 fn Masses.interval(self, addition: Addition, by_atoms: Interval) -> Interval {
-  Interval {
-    ..by_atoms,
-    from: @added_share(addition, by_atoms.from),
-    to: @added_share(addition, by_atoms.to),
+  claim every share: Fraction, by_weight: Fraction {
+    if @are_same_point(addition, share, by_weight) { result.has(by_weight) == by_atoms.has(share) }
   }
+
+  (from, to) = (@added_share(addition, by_atoms.from), @added_share(addition, by_atoms.to))
+  converted = Interval { ..by_atoms, from, to }
+  prove every share: Fraction, by_weight: Fraction {
+    if @are_same_point(addition, share, by_weight) {
+      converted.has(by_weight) == by_atoms.has(share)
+    }
+  } by {
+    shares_rise_together(self, addition, by_atoms.from, converted.from, share, by_weight)
+    shares_rise_together(self, addition, share, by_weight, by_atoms.to, converted.to)
+  }
+
+  converted
 }

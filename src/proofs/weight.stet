@@ -1,4 +1,4 @@
-// Why weights are conserved.
+// Why weights are conserved, and why points are in the same order by weight as by atoms.
 part of weight
 
 proof fn weighs_something(masses: Masses, atoms: [Integer]) {
@@ -141,4 +141,93 @@ proof fn contents_add_up(
   if parts.size > 0 {
     contents_add_up(total, held[..held.size - 1], scale, parts[..parts.size - 1], phases, element)
   }
+}
+
+proof fn shares_rise_together(
+  masses: Masses,
+  addition: Addition,
+  first: Fraction,
+  first_by_weight: Fraction,
+  second: Fraction,
+  second_by_weight: Fraction,
+) {
+  require masses.are_same_point(addition, first, first_by_weight)
+  require masses.are_same_point(addition, second, second_by_weight)
+  claim first_by_weight.gap_to(second_by_weight).sign() == first.gap_to(second).sign()
+
+  prove total_value(addition.host) > 0
+
+  weighs_something(masses, addition.host)
+  point_is_blend(masses, addition, first, first_by_weight)
+  point_is_blend(masses, addition, second, second_by_weight)
+  blends_rise(
+    added_weight(masses, addition),
+    masses.whole_weight(values(addition.host)),
+    first,
+    first_by_weight,
+    second,
+    second_by_weight,
+  )
+}
+
+// The weight of as many atoms of the added element as the host has.
+spec fn added_weight(masses: Masses, addition: Addition) -> Int {
+  value_at(masses.per_atom, addition.element) * total_value(addition.host)
+}
+
+// The weight of a blend in which the added element has this share of the atoms.
+spec fn blend_weight(added: Int, host: Int, share: Fraction) -> Int {
+  share.numerator.value() * added + (share.denominator.value() - share.numerator.value()) * host
+}
+
+spec fn is_share_of_blend(added: Int, host: Int, share: Fraction, by_weight: Fraction) -> Bool {
+  share.is_from_0_to_1()
+    and by_weight.is_ratio(share.numerator.value() * added, blend_weight(added, host, share))
+}
+
+proof fn point_is_blend(masses: Masses, addition: Addition, share: Fraction, by_weight: Fraction) {
+  spec host = values(addition.host)
+
+  require masses.are_same_point(addition, share, by_weight)
+
+  claim is_share_of_blend(
+    added_weight(masses, addition),
+    masses.whole_weight(host),
+    share,
+    by_weight,
+  )
+
+  elements = range_list(0, masses.per_atom.size)
+  rest = share.denominator.value() - share.numerator.value()
+  sum_differs_at(
+    elements,
+    addition.element,
+    at => masses.weight_of(at, addition.atoms_at(share)),
+    at => rest * masses.weight_of(at, host),
+  )
+  sum_scaled(
+    elements,
+    rest,
+    at => masses.weight_of(at, host),
+    at => rest * masses.weight_of(at, host),
+  )
+}
+
+proof fn blends_rise(
+  added: Int,
+  host: Int,
+  first: Fraction,
+  first_by_weight: Fraction,
+  second: Fraction,
+  second_by_weight: Fraction,
+) {
+  require added > 0, host > 0
+  require is_share_of_blend(added, host, first, first_by_weight)
+  require is_share_of_blend(added, host, second, second_by_weight)
+  claim first_by_weight.gap_to(second_by_weight).sign() == first.gap_to(second).sign()
+
+  (a, b) = (first.numerator.value() * added, blend_weight(added, host, first))
+  (c, d) = (second.numerator.value() * added, blend_weight(added, host, second))
+  prove c * b - a * d == added * host * first.gap_to(second)
+  fraction.ratios_compare(first_by_weight, a, b, second_by_weight, c, d)
 }
