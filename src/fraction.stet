@@ -2,6 +2,8 @@
 import big { Integer }
 import decimal
 
+part proofs/fraction
+
 // A fraction in lowest terms, so `==` compares values.
 pub type Fraction { pub readonly numerator: Integer, pub readonly denominator: Integer }
   claim @denominator.value() > 0
@@ -10,22 +12,27 @@ pub spec fn Fraction.is_ratio(self, top: Int, bottom: Int) -> Bool {
   bottom != 0 and @numerator.value() * bottom == top * @denominator.value()
 }
 
-pub proof fn ratios_agree(both: Fraction, a: Int, b: Int, c: Int, d: Int) {
-  require both.is_ratio(a, b), both.is_ratio(c, d)
-  claim a * d == c * b
-}
-
 // This is positive if the other is larger, and 0 if they're equal.
 pub spec fn Fraction.gap_to(self, other: Fraction) -> Int {
   other.numerator.value() * @denominator.value() - @numerator.value() * other.denominator.value()
 }
 
-pub proof fn ratios_compare(first: Fraction, a: Int, b: Int, second: Fraction, c: Int, d: Int) {
-  require first.is_ratio(a, b), second.is_ratio(c, d), b > 0, d > 0
-  claim first.gap_to(second).sign() == (c * b - a * d).sign()
+pub spec fn Fraction.is_product(self, a: Fraction, b: Fraction) -> Bool {
+  @is_ratio(
+    a.numerator.value() * b.numerator.value(),
+    a.denominator.value() * b.denominator.value(),
+  )
+}
 
-  prove first.gap_to(second) * (b * d)
-    == (c * b - a * d) * (first.denominator.value() * second.denominator.value())
+pub spec fn Fraction.is_quotient(self, a: Fraction, b: Fraction) -> Bool {
+  @is_ratio(
+    a.numerator.value() * b.denominator.value(),
+    a.denominator.value() * b.numerator.value(),
+  )
+}
+
+pub spec fn Fraction.is_difference(self, a: Fraction, b: Fraction) -> Bool {
+  @is_ratio(b.gap_to(a), a.denominator.value() * b.denominator.value())
 }
 
 pub spec fn Fraction.is_from_0_to_1(self) -> Bool {
@@ -73,14 +80,20 @@ pub fn Fraction.add(self, other: Fraction) -> Fraction {
 }
 
 pub fn Fraction.sub(self, other: Fraction) -> Fraction {
+  claim result.is_difference(self, other)
+
   @add(Fraction { ..other, numerator: other.numerator.neg() })
 }
 
 pub fn Fraction.mul(self, other: Fraction) -> Fraction {
+  claim result.is_product(self, other)
+
   Fraction(@numerator.mul(other.numerator), @denominator.mul(other.denominator))
 }
 
 pub fn Fraction.div(self, other: Fraction) -> Fraction {
+  claim result.is_quotient(self, other)
+
   Fraction(@numerator.mul(other.denominator), @denominator.mul(other.numerator))
 }
 

@@ -53,6 +53,7 @@ pub fn Masses.atoms_for(self, weights: [Integer]) -> Atoms {
 
 // Returns each element's share of the weight.
 pub fn Masses.shares(self, atoms: [Integer]) -> List<Fraction> {
+  require atoms.size == @per_atom.size
   claim result.size == atoms.size
   claim every element, share in result { @is_share(share, element, values(atoms)) }
 
