@@ -17,7 +17,17 @@ expect_count 501 '^  At B '
 printf '%s\n' 'Free of brittle phases:' '  0% <= B <= 19.8%' '  20.2% <= B <= 100%' > expected
 tail -n 3 out | diff expected -
 
-# The same with four elements in steps of 5%, and one phase that's barely too high.
+# By weight, with the longest numbers. B is four times as heavy as A, so 20% of the atoms weigh half.
+awk 'BEGIN {
+  for (i = 0; i < 5000; i++) { a = a "1"; b = b "4" }
+  print "element,mass\nA," a "e5000\nB," b "e5000"
+}' > masses.csv
+"$PROGRAM" line.csv A=bal --add B --by-weight masses.csv --melt 10 > out
+expect_count 499 '^  To reach B '
+expect_count 1 '^  To reach B 50%, add 10$'
+expect_count 1 '^  0% <= B <= 396/797 (~49.69%)$'
+
+# A bowl of four elements in steps of 5%, and one phase that's barely too high.
 awk 'BEGIN {
   print "phase,energy_per_atom,brittle,A,B,C,D"
   for (a = 0; a <= 20; a++) for (b = 0; a + b <= 20; b++) for (c = 0; a + b + c <= 20; c++) {
