@@ -2,7 +2,8 @@
 
 Finds which phases a metal mixture separates into, in exact proportions, from your table of
 compositions and energies. It can follow the addition of one element, solve for every point where a
-phase appears or vanishes, and give the ranges that are free of brittle phases.
+phase appears or vanishes, and give the ranges that are free of brittle phases. It works by atoms
+or by weight, and can say what to weigh out.
 
 Build it with `stet build -o tmp/settle`.
 
@@ -27,8 +28,8 @@ It's a CSV file like [examples/springs.csv](examples/springs.csv), whose numbers
 - Write numbers as `-0.09`, `1.5e-3` or `2/3`. They're taken exactly, so `0.333` isn't `1/3`.
 
 ## Running it
-Give an alloy of up to four elements, in parts **by atoms, not by weight**. `--stability` adds a
-verdict on each phase.
+Give an alloy of up to four elements, in parts **by atoms, unless you add `--by-weight`**.
+`--stability` adds a verdict on each phase.
 
     $ tmp/settle examples/springs.csv Fe=60 Ni=40 --stability
     Alloy: Fe 60%, Ni 40%. All proportions are by atoms.
@@ -63,6 +64,9 @@ verdict on each phase.
 
 Mixtures that tie exactly are all listed, in the order of your table, and any blend of them ties too.
 
+One element can be the balance, as in `Ni=42 Fe=bal Cr=5.3`. The other amounts are then percentages,
+and it gets what's left of 100. That only sets the starting alloy, so an addition dilutes it like the rest.
+
 It exits with 1 if no mixture has the starting alloy's composition, 2 for a bad table or argument,
 and 3 if the output couldn't be written.
 
@@ -71,11 +75,40 @@ listed: if dozens of four-element phases all have the same energy, the report ca
 a gigabyte of memory or more. A thousand such phases can take half a minute for just a thousand ties.
 It makes little difference where the pure elements' rows are.
 
+## Working by weight
+`--by-weight` takes a CSV file of atomic masses, like [examples/masses.csv](examples/masses.csv). It has
+the columns `element` and `mass`, and any others are ignored. Each element that you name or add needs a
+mass. Your amounts and every proportion are then by weight. The table's rows are still ratios of atoms,
+and every energy is still per atom.
+
+`--melt` gives the starting alloy's total weight, in any unit, and adds what to weigh out. **Each weight
+to add is counted from the starting melt,** and not from the line before.
+
+    $ tmp/settle examples/springs.csv Fe=bal Ni=40 --add Ti --by-weight examples/masses.csv --melt 250
+    Alloy: Fe 60%, Ni 40%, Ti 0%. All proportions are by weight.
+    By atoms: Fe 58693/95923 (~61.19%), Ni 37230/95923 (~38.81%), Ti 0%.
+    Left out: 3 phases with Cr.
+
+    Lowest energy: -26061/479615 (~-0.05434) per atom
+      Fe 64389/293465 (~21.94%) + FeNi 229076/293465 (~78.06%)
+    ...
+    Free of brittle phases:
+      0% <= Ti <= 95734/976129 (~9.808%)
+      Ti = 100% exactly
+
+    To weigh out, for a melt of 250:
+      Fe 150, Ni 100, Ti 0
+      To reach Ti 95734/976129 (~9.808%), add 4786700/176079 (~27.18)
+      To reach Ti 3997516771/14923218721 (~26.79%), add 19987583855/218514039 (~91.47)
+      To reach Ti 6373634651/17299336601 (~36.84%), add 31868173255/218514039 (~145.84)
+
+A number with `~` is rounded to the nearest, so it can lie just outside a free range, as 9.808% does here.
+
 ## How far to trust it
 It's proved that no column is read as an element unless its name passes the check for a symbol's form.
-That check itself is only tested. The other proofs start from the phases and the alloy as they were
-read, and stop before the report is put into words. They assume that the arithmetic of Stet's `big`
-library is right.
+That check itself is only tested. The other proofs start from the phases, the alloy and the masses as
+they were read, and stop before the report is put into words. They assume that the arithmetic of Stet's
+`big` library is right.
 
 **Checked on every run, by a check that's proved sufficient.** If a check failed, the program would
 stop without printing a report. That it always finishes, and that the checks always pass, is only
@@ -100,14 +133,29 @@ tested.
 - The free ranges hold just the shares where something forms and nothing brittle can. The uncertain
   ones hold just those where the alloy can settle both with a brittle phase and without one.
 
+**Proved of each conversion between atoms and weights.** An alloy by weight is turned into atoms and
+settled as above, and the answers are then turned into weights.
+- The atoms' weights are exactly in the ratio of your amounts.
+- In its proportions by weight, a mixture's phases together hold exactly the alloy's weight of each
+  element.
+- A point's share by weight is that of the same composition as its share by atoms. A composition is in a
+  free or an uncertain range by weight just if it is by atoms.
+- The weights to weigh out add up to exactly the melt, and have the alloy's composition. Each weight to
+  add gives the element exactly the share that's beside it.
+
 **Only tested.** The whole printed report is compared with that of a model which tries every set of
 phases. The drawn tables have up to 22 rows and six elements, with counts of up to 10, and many ties.
-Larger tables and longer numbers have a few fixed tests.
-- Reading the table and the alloy, and leaving out phases with other elements.
+They're tried by atoms and by weight. Larger tables and longer numbers have a few fixed tests.
+- Reading the table, the masses and the alloy, working out a balance, and leaving out phases with other
+  elements.
+- That each element gets its own mass, that every proportion in a report by weight has been converted,
+  and that the rest of that report is the same as by atoms.
+- That there's a weight to add for just the points between the start and the end, and that it's above 0.
 - That no tie is listed twice, that no blend is listed, and that the order is the table's.
 - That something changes at each point between the start and the end.
-- Turning the checked amounts into proportions and energies per atom, and all of the wording: the name
-  beside each proportion, `<` or `<=`, and writing each number exactly.
+- Turning the checked amounts into proportions by atoms and energies per atom, and all of the wording:
+  the name beside each proportion, `<` or `<=`, and writing each number exactly.
 
-The words that the claims use are defined in [src/recipe.stet](src/recipe.stet) and
-[src/ties.stet](src/ties.stet), and `stet prove --list-claims` lists the claims.
+The words that the claims use are defined in [src/recipe.stet](src/recipe.stet),
+[src/ties.stet](src/ties.stet), [src/weight.stet](src/weight.stet) and
+[src/weighing.stet](src/weighing.stet), and `stet prove --list-claims` lists the claims.
