@@ -64,8 +64,6 @@ pub fn plan(melt: Fraction, alloy: Alloy, stages: [Stage]) -> Weighing {
 
   var top_ups = List<TopUp>()
   for stage in stages[1..stages.size - 1] {
-    invariant every done in top_ups { done.is_exact(weights) }
-
     if not stage.is_point() { continue }
     share = masses.added_share(addition, stage.from)
     weight = weight_to_add(melt, weights[addition.element], share)
@@ -83,7 +81,6 @@ fn starting_weights(melt: Fraction, masses: Masses, atoms: [Integer]) -> List<Fr
 
   shares = masses.shares(atoms)
   weights = shares.map(share => share.mul(melt))
-  prove every at, weight in weights { weight.is_product(shares[at], melt) }
   proof shares_make_melt(shares, weights, melt, masses, atoms)
   weights
 }

@@ -15,7 +15,6 @@ proof fn shares_make_melt(
 
   (top, bottom) = (melt.numerator.value(), melt.denominator.value())
   whole = masses.whole_weight(values(atoms))
-  prove masses.is_share(shares[0], 0, values(atoms))
   prove every reading: Reading {
     if reading.shows(weights) { reading.is_of(melt, masses, atoms) }
   } by {
@@ -44,7 +43,6 @@ proof fn reading_is_of_melt(reading: Reading, melt: Fraction, masses: Masses, at
   claim reading.is_of(melt, masses, atoms)
 
   weights_add_up(whole * bottom, reading.weights, scale, at => masses.weight_of(at, values(atoms)))
-  prove bottom * reading.weights.sum() == scale
   prove every at, held in reading.weights {
     masses.is_content(held, reading.weights.sum(), at, atoms)
   } by {
@@ -105,12 +103,9 @@ proof fn quotient_closes_gap(
     if pot.shows(melt, held, added) { pot.has(share) }
   } by {
     (goal, unit) = (top * pot.whole, bottom * pot.unit)
-    (gap, gap_unit) = (goal * pot.unit - pot.held * unit, unit * pot.unit)
     fraction.ratios_compare(held, pot.held, pot.unit, melt, pot.whole, pot.unit)
     fraction.ratios_multiply(wanted, share, top, bottom, melt, pot.whole, pot.unit)
     fraction.ratios_subtract(shortfall, wanted, goal, unit, held, pot.held, pot.unit)
-    fraction.same_ratio(shortfall, gap, gap_unit, goal - pot.held * bottom, unit)
-    fraction.ratios_subtract(others_share, fraction.one, 1, 1, share, top, bottom)
     fraction.ratios_divide(
       added,
       shortfall,
@@ -140,8 +135,6 @@ proof fn pot_has_share(pot: Pot, share: Fraction) {
   require pot.added * (bottom * pot.unit * (bottom - top)) == gap * bottom * pot.unit
 
   claim pot.has(share)
-
-  prove pot.added * (bottom - top) == gap
 }
 
 proof fn top_up_is_exact(

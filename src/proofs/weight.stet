@@ -55,7 +55,6 @@ proof fn weight_is_conserved(
   claim masses.conserves(proportions, mixture, phases, alloy)
 
   parts_add_up(masses, mixture, phases, alloy)
-  prove total_value(weights) == mixture.parts.sum(part => part_weight(masses, phases, part))
   prove every assay: Assay {
     if masses.explains(assay, proportions, mixture, phases) {
       masses.is_content(assay.held.sum(), assay.whole, assay.element, alloy)
@@ -158,8 +157,10 @@ proof fn shares_rise_together(
   prove total_value(addition.host) > 0
 
   weighs_something(masses, addition.host)
+
+  // Both points are blends of the same two weights: the host's and the added element's.
   point_is_blend(masses, addition, first, first_by_weight)
-  point_is_blend(masses, addition, second, second_by_weight)
+  point_is_blend(masses, addition, second, second_by_weight)  // Only its share differs.
   blends_rise(
     added_weight(masses, addition),
     masses.whole_weight(values(addition.host)),
