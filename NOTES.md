@@ -1,7 +1,12 @@
 # Notes
 
 ## Open questions
-None.
+- **Is it right that `--decimals` doesn't always round to the nearest?** The ticket asks for the nearest,
+  but that can break rule 6. With the example files, `Fe=bal Ni=40` by weight is free up to 9.8075...% Ti.
+  The nearest limit is 9.81%, which the foundry may deliver, and brittle Fe2Ti forms there. So in just
+  such cases rule 6 wins: the limit is 9.80%, and a range that's too narrow for any limits has no line.
+- **May a limit be rounded to a composition that the table can't make?** I took it that it may not, since
+  nothing says what forms there, and the rest of the report doesn't call it free.
 
 ## Rules that must always hold
 1. The phases of a mixture together contain exactly my alloy's amount of each element, and no
@@ -11,14 +16,18 @@ None.
 3. A phase is called unstable only with a mixture of the same composition and a lower energy.
 4. If mixtures tie exactly, I'm told of them all, once each, in whatever order my rows are.
 5. As an element is added, no point where a phase appears or vanishes is missed, and none is made up.
-6. No brittle phase can form in a range that I'm told is free of them.
-7. No number is rounded, unless it's marked with `~` and the exact one is beside it.
+6. No brittle phase can form in a range that I'm told is free of them. That includes everything from
+   one limit of `--decimals` to the other.
+7. No number is rounded, unless it's marked with `~` and the exact one is beside it, or it's a limit in
+   the section of `--decimals`.
 8. No phase is left out because of a column whose name doesn't have the form of a symbol.
 9. By weight, the phases of a mixture together hold exactly my alloy's weight of each element.
 10. The masses never change what forms. An alloy by weight has the same phases, ties, energies, events
     and verdicts as that alloy by atoms, and a composition is in a free range by weight just if it is
     by atoms.
 11. What I'm told to weigh out makes exactly my melt, and each addition brings it exactly to its point.
+12. A limit differs from the exact end of its range by at most one in its last digit.
+13. `--decimals` only adds its section. The rest of the report and the exit code are as they are without it.
 
 ## Other rules
 - Amounts and proportions are by atoms, or all by weight with `--by-weight`. Either way, the table's rows
@@ -31,6 +40,13 @@ None.
   and if that's nothing, it's the same as 0. Others that make more than 100 are refused.
 - `--melt` needs `--by-weight`. Each weight to add is counted from the starting melt, and there's one for
   each of the addition's points but the start and the end.
+- `--decimals` needs `--add`, and one digit from 0 to 6, so `02` and `+2` are refused. A missing `--add`
+  is reported before a bad digit, and both before a bad file or amount.
+- A free range's limits are the nearest to its ends, with a half going up, if everything from one limit to
+  the other is free. If any of it is brittle, uncertain or can't be made, an upper limit that's above the
+  range goes down by one in its last digit. If that isn't enough, a lower limit that's below the range
+  goes up by one. If the limits have then crossed, the range has no line.
+- A limit may be rounded to below the starting alloy's share, if the alloy is free there too.
 - The added element doesn't count among the alloy's four, so it may be a fifth.
 - A range where a brittle mixture ties with one that isn't brittle is uncertain, and not free.
 - A huge tie isn't summarized. Every mixture is listed.
