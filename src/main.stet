@@ -10,6 +10,7 @@ import ./fraction { Fraction }
 import ./mass_table
 import ./phase_table
 import ./report
+import ./specification { Decimals }
 import ./table_rows { BadTable }
 import ./weighing
 
@@ -27,6 +28,8 @@ data Options {
   by_weight: cli.File?,
   // with --by-weight, say what to weigh out for this total weight of the alloy, in any unit
   melt: Text?,
+  // with --add, also give the free ranges as limits for a specification, with 0 to 6 decimals
+  decimals: Text?,
 }
 
 type Amounts = List<Text> where it.size > 0
@@ -36,7 +39,8 @@ Options is cli.Cli {
   amounts as "AMOUNT",
   add as "--add ELEMENT",
   by_weight as "--by-weight MASSES",
-  melt as "--melt WEIGHT"
+  melt as "--melt WEIGHT",
+  decimals as "--decimals N"
 }
 
 table Exit     | code: u8 {
@@ -62,8 +66,16 @@ fn read_melt(options: Options) -> Fraction? {
     else fail BadAlloy { problem: "--melt needs a number above 0, but got {weight}" }
 }
 
+fn read_decimals(options: Options) -> Decimals? {
+  digit = try options.decimals
+  if options.add is none { fail BadAlloy { problem: "--decimals needs --add" } }
+  specification.parse_decimals(digit)
+    else fail BadAlloy { problem: "--decimals needs one digit from 0 to 6, but got {digit}" }
+}
+
 fn work_out(options: Options) -> Answer {
   melt = read_melt(options)
+  decimals = read_decimals(options)
   table = read_table(options.table, phase_table.parse)
   masses = options.by_weight.map(file => read_table(file, mass_table.parse))
   asked = alloy.parse(table, options.amounts, options.add, masses)
@@ -75,7 +87,12 @@ fn work_out(options: Options) -> Answer {
     element = asked.elements[addition.element]
     sections.push(report.stages_of_addition(asked, addition, stages))
     ranges = brittleness.ranges(proof_only(addition), asked.phases, stages)
-    sections.push(report.free_ranges(asked.reported_ranges(addition, ranges), element))
+    reported = asked.reported_ranges(addition, ranges)
+    sections.push(report.free_ranges(reported, element))
+    if decimals is some(places) {
+      limits = specification.limits(reported.free, places)
+      sections.push(report.free_limits(limits, places, element))
+    }
   }
 
   if options.stability { sections.push(report.verdicts(asked)) }

@@ -5,6 +5,7 @@ import ./brittleness { Interval, Ranges }
 import ./fraction { Fraction }
 import ./mixture { Mixture, Phase, shares }
 import ./phase_table { PhaseTable }
+import ./specification { Decimals, Limits }
 import ./stability { judge }
 import ./weighing { Weighing }
 
@@ -114,6 +115,24 @@ fn range(interval: Interval, element: Str) -> Text {
 
 fn bound_sign(is_included: Bool) -> Str {
   if is_included { "<=" } else { "<" }
+}
+
+pub fn free_limits(free: [Limits], decimals: Decimals, element: Str) -> Text {
+  places = decimals.with_noun("decimal", "decimals")
+  var lines: List<Text> = ["Free of brittle phases, to {places}:"]
+  if free.is_empty() { lines.push("  nowhere") }
+  for limits in free {
+    (low, high) = (limit(limits.low, decimals), limit(limits.high, decimals))
+    lines.push(if low == high { "  {element} {low} only" } else { "  {element} {low} to {high}" })
+  }
+
+  lines.join("\n")
+}
+
+fn limit(steps: Int, decimals: Decimals) -> Text {
+  if decimals == 0 { return "{steps}%" }
+  per_percent = 10.pow(decimals)
+  "{steps / per_percent}.{(steps % per_percent).zero_pad(decimals)}%"
 }
 
 pub fn to_weigh_out(weighing: Weighing, elements: [Text]) -> Text {
