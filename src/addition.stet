@@ -34,6 +34,11 @@ pub spec fn Addition.starts_from(self, alloy: [Integer]) -> Bool {
     and @start.is_ratio(value_at(alloy, @element), total_value(alloy))
 }
 
+// Returns the same addition from an earlier start, or none if this share isn't before its own.
+pub fn Addition.extended_to(self, start: Fraction) -> Addition? {
+  if start.is_below(@start) { Addition { ..self, start } } else { none }
+}
+
 // The alloy when the added element has this share.
 pub spec fn Addition.atoms_at(self, share: Fraction) -> [Int] {
   (added, whole) = (share.numerator.value(), share.denominator.value())

@@ -27,6 +27,11 @@ pub fn Alloy.reported_share(self, addition: Addition, by_atoms: Fraction) -> Fra
   masses.added_share(addition, by_atoms)
 }
 
+pub fn Alloy.share_by_atoms(self, addition: Addition, reported: Fraction) -> Fraction {
+  masses = @masses else return reported
+  masses.share_by_atoms(addition, reported)
+}
+
 pub fn Alloy.reported_ranges(self, addition: Addition, by_atoms: Ranges) -> Ranges {
   masses = @masses else return by_atoms
   masses.ranges(addition, by_atoms)

@@ -87,10 +87,9 @@ fn work_out(options: Options) -> Answer {
     element = asked.elements[addition.element]
     sections.push(report.stages_of_addition(asked, addition, stages))
     ranges = brittleness.ranges(proof_only(addition), asked.phases, stages)
-    reported = asked.reported_ranges(addition, ranges)
-    sections.push(report.free_ranges(reported, element))
+    sections.push(report.free_ranges(asked.reported_ranges(addition, ranges), element))
     if decimals is some(places) {
-      limits = specification.limits(reported.free, places)
+      limits = specification.limits(asked, addition, ranges, places)
       sections.push(report.free_limits(limits, places, element))
     }
   }

@@ -821,6 +821,39 @@ test "a range that's too narrow for any limits has no line" with scenarios {
   })
 }
 
+test "a limit is rounded to below the start just if the alloy is free there" with scenarios {
+  with_tool(() => {
+    rows = "A,0,yes,1, A2B,-1,no,2,1 B,0,no,,1"
+    expect limits_for(rows, 1, "A=bal B=33.44") == ["B 33.4% to 100.0%"]
+    expect limits_for(rows, 1, "A=bal B=33.34") == ["B 33.4% to 100.0%"]
+    expect limits_for(rows, 1, "A=2 B=1") == ["B 33.4% to 100.0%"]
+    expect limits_for("A2B,-1,no,2,1 B,0,no,,1", 1, "A=2 B=1") == ["B 33.4% to 100.0%"]
+
+    // A2B is exactly 60% B by weight with the first masses, and just above that with the second.
+    by_weight = "A=bal B=60.4 --by-weight m.csv"
+    write_file("m.csv", "element,mass\nA,1\nB,3")
+    expect limits_for(rows, 0, by_weight) == ["B 60% to 100%"]
+    write_file("m.csv", "element,mass\nA,1\nB,3.000000001")
+    expect limits_for(rows, 0, by_weight) == ["B 61% to 100%"]
+  })
+}
+
+test "a narrow range at the start keeps its line if it's free below" with scenarios {
+  with_tool(() => {
+    expect limits_for("A,0,no,1, A2B,-1,no,2,1 B,0,yes,,1", 0, "A=2 B=1") == ["B 33% only"]
+    expect limits_for("A,0,no,1, P,-1,no,664,336 B,0,yes,,1", 0, "A=2 B=1") == ["B 33% only"]
+  })
+}
+
+test "a limit isn't rounded across a narrow brittle range to a share that's free" with scenarios {
+  with_tool(() => {
+    rows = "A,0,no,1, P,-1,no,499,501 X,-1.0001,yes,498,502 Q,-1,no,497,503 B,0,no,,1"
+    expect limits_for(rows, 1) == ["B 0.0% to 50.1%", "B 50.3% to 100.0%"]
+    expect limits_for(rows, 0) == ["B 0% to 50%", "B 51% to 100%"]
+    expect limits_for(rows, 0, "A=bal B=50.4") == ["B 51% to 100%"]
+  })
+}
+
 test "refuses decimals with no addition, or that aren't one digit from 0 to 6" with scenarios {
   with_tool(() => {
     expect run_command("plain A=1 B=1 --decimals 2") == refused("--decimals needs --add")

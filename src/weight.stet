@@ -7,8 +7,8 @@ import ./addition { Addition }
 import ./brittleness { Interval, Ranges, is_in }
 import ./fraction { Fraction }
 import ./mixture {
-  Atoms, Mixture, Part, Phase, are_compositions, atoms_in, makes, shares, total_value, unit_atoms,
-  value_at,
+  Atoms, Mixture, Part, Phase, are_compositions, atoms_in, makes, shares, total, total_value,
+  unit_atoms, value_at,
 }
 import ./plane { dot, dot_value }
 import ./recipe { item, recipe_of, values }
@@ -157,6 +157,14 @@ pub fn Masses.added_share(self, addition: Addition, by_atoms: Fraction) -> Fract
   claim @are_same_point(addition, by_atoms, result)
 
   @share_of(addition.element, addition.alloy_at(by_atoms))
+}
+
+// Returns the added element's share of the atoms, when it has this share of the weight.
+pub fn Masses.share_by_atoms(self, addition: Addition, by_weight: Fraction) -> Fraction {
+  host_weight = by_weight.denominator.sub(by_weight.numerator)
+  host_atoms = Fraction(host_weight.mul(total(addition.host)), @weigh(addition.host))
+  added_atoms = Fraction(by_weight.numerator, @per_atom[addition.element])
+  added_atoms.div(added_atoms.add(host_atoms))
 }
 
 pub fn Masses.ranges(self, addition: Addition, by_atoms: Ranges) -> Ranges {
