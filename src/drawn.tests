@@ -14,6 +14,7 @@ pub data Question {
   masses: List<Int>? = none,  // one for each of the table's elements, if it's asked by weight
   balance: Size? = none,
   melt: (Int, Int)? = none,  // a numerator and a denominator
+  decimals: Int? = none,
 }
 
 pub fn Question.drawn(seed: u64) -> Question {
@@ -184,6 +185,7 @@ pub fn Question.arguments(self, seed: u64) -> Text {
   if @added is some(element) { words.push("--add {element_names[element]}") }
   if @masses is not none { words.push("--by-weight drawn_masses") }
   if @melt is some((top, bottom)) { words.push("--melt {spelled(top, bottom, edit rng)}") }
+  if @decimals is some(places) { words.push("--decimals {places}") }
   words.join(" ")
 }
 

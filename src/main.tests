@@ -1035,6 +1035,14 @@ test "prints the model's points, ranges and additions by weight" (seed: u64, spe
   expect_model_report(Question.drawn(seed).by_weight(spelling), spelling, false)
 }
 
+test "prints the model's limits, by atoms and by weight" (seed: u64, decimals: Decimals)
+    with scenarios {
+  set_time_limit(120s)
+  question = Question { ..Question.drawn(seed), decimals }
+  expect_model_report(question, seed, false)
+  expect_model_report(question.by_weight(seed), seed, false)
+}
+
 test "the drawn questions reach every kind of line, with both options" with scenarios {
   set_time_limit(120s)
   var reports = ""
@@ -1176,5 +1184,39 @@ test "weighing out as I'm told makes my melt, and then reaches each point" (seed
     })
 
     expect reached == points[1..points.size - 1]
+  })
+}
+
+// Returns the alloy that has this share of the added element, with the others in the same ratio.
+fn delivered(start: Map<Text, Fraction>, added: Str, share: Fraction) -> Map<Text, Fraction> {
+  var amounts = copy start
+  amounts[added] = fraction.zero
+  dilution = fraction.one.sub(share).div(total_of(amounts))
+  for _, edit amount in amounts { amount = amount.mul(dilution) }
+  amounts[added] = share
+  amounts
+}
+
+test "the limits only add a section, and an alloy that's delivered at one isn't brittle" (
+  seed: u64,
+  decimals: Decimals,
+) with scenarios {
+  set_time_limit(120s)
+  question = Question.drawn(seed)
+  added = element_names[question.added else panic("the question has an addition")]
+  with_tool(() => {
+    write_file("drawn", question.table_text(seed))
+    arguments = "drawn {question.arguments(seed)} --stability --by-weight masses --melt 2.5"
+    ended = run_command("{arguments} --decimals {decimals}")
+    limits = ended.stdout.split_text("\n\n").list()[4]
+    expect run_command(arguments)
+      == CommandResult { ..ended, stdout: ended.stdout.replace("\n\n{limits}", "") }
+
+    start = amounts_in(ended.stdout.trim_prefix("Alloy: ").cut_text(" All ").0)
+    for limit in limits.words().filter(word => word.ends_with("%")) {
+      amounts = as_arguments(delivered(start, added, number_in(limit)))
+      settled = run_command("drawn {amounts} --by-weight masses")
+      expect settled.exit_code == 0 and not settled.stdout.contains("[brittle]")
+    }
   })
 }

@@ -243,6 +243,14 @@ fn measured_share(share: Ratio, question: Question, element: Size) -> Ratio {
   Ratio(amounts[element], amounts.sum())
 }
 
+fn measured_pieces(question: Question, element: Size) -> List<Piece> {
+  pieces_of(question, element).map(each => Piece {
+    ..each,
+    from: measured_share(each.from, question, element),
+    to: measured_share(each.to, question, element),
+  })
+}
+
 fn events(pieces: [Piece], at: Int, phases: [Phase]) -> Text {
   here = pieces[at]
   (before, after) = (pieces.get(at - 1) else here, pieces.get(at + 1) else here)
@@ -301,12 +309,58 @@ fn Piece.brittle_count(self, phases: [Phase]) -> Int {
   @ways.count(way => way.phases.any(phase => phases[phase].is_brittle))
 }
 
+fn Piece.is_free(self, phases: [Phase]) -> Bool { 0 == @brittle_count(phases) < @ways.size }
+
 fn free_ranges(pieces: [Piece], phases: [Phase], element: Str) -> Text {
-  free = spans(pieces, element, each => 0 == each.brittle_count(phases) < each.ways.size)
+  free = spans(pieces, element, each => each.is_free(phases))
   uncertain = spans(pieces, element, each => 0 < each.brittle_count(phases) < each.ways.size)
   text = "Free of brittle phases:" + if free.is_empty() { "\n  nowhere" } else { free }
   if uncertain.is_empty() { return text }
   "{text}\nUncertain, since a brittle mixture ties with one that isn't:{uncertain}"
+}
+
+// It has some share from `low` to `high`, including both.
+fn Piece.meets(self, low: Ratio, high: Ratio) -> Bool {
+  if @from == @to { return not @from.is_below(low) and not high.is_below(@from) }
+  @from.is_below(high) and low.is_below(@to)
+}
+
+// Returns the percentage's digits, rounded as at school, by looking at the next one.
+fn Ratio.limit_digits(self, places: Int) -> i128 {
+  digits = @top * 10.pow(places + 3) / @bottom
+  digits / 10 + if digits % 10 >= 5 { 1 } else { 0 }
+}
+
+fn limit_text(digits: i128, places: Int) -> Text {
+  var text = Int(digits).zero_pad(places + 1)
+  if places > 0 { text.insert(text.size - places, ".") }
+  "{text}%"
+}
+
+// Tries each run's limits in the order that NOTES.md gives, against the whole addition from 0%.
+fn limits(pieces: [Piece], question: Question, element: Size, places: Int) -> Text {
+  (phases, whole) = (question.phases, 10.pow(places + 2))
+  host = question.amounts.filter(((each, _)) => each != element)
+  from_zero = measured_pieces(Question { ..question, amounts: host }, element)
+  unsafe = from_zero.filter(each => not each.is_free(phases))
+  var lines = ""
+  for run in pieces.chunks_by(each => each.is_free(phases)) {
+    if not run[0].is_free(phases) { continue }
+    (from, to) = (run[0].from, run[run.size - 1].to)
+    (low, high) = (from.limit_digits(places), to.limit_digits(places))
+    raised = (from.top * whole + from.bottom - 1) / from.bottom
+    lowered = to.top * whole / to.bottom
+    tries = [(low, high), (low, lowered), (raised, lowered)]
+    (first, last) = tries.first_where(((a, b)) => {
+      a <= b and not unsafe.any(each => each.meets(Ratio(a, whole), Ratio(b, whole)))
+    }) else continue
+
+    rest = if first == last { "only" } else { "to {limit_text(last, places)}" }
+    lines += "\n  {element_names[element]} {limit_text(first, places)} {rest}"
+  }
+
+  "Free of brittle phases, to {places} decimal{if places == 1 { "" } else { "s" }}:"
+    + if lines.is_empty() { "\n  nowhere" } else { lines }
 }
 
 fn weighing(melt: Ratio, pieces: [Piece], question: Question) -> Text {
@@ -335,14 +389,12 @@ pub fn expected_report(question: Question, with_stability: Bool) -> Report {
   var sections: List<Text> = [heading(question), lowest(ways, question)]
   var pieces = List<Piece>()
   if question.added is some(element) {
-    pieces = pieces_of(question, element).map(each => Piece {
-      ..each,
-      from: measured_share(each.from, question, element),
-      to: measured_share(each.to, question, element),
-    })
-
+    pieces = measured_pieces(question, element)
     sections.push(course(pieces, question, element_names[element]))
     sections.push(free_ranges(pieces, question.phases, element_names[element]))
+    if question.decimals is some(places) {
+      sections.push(limits(pieces, question, element, places))
+    }
   }
 
   if with_stability { sections.push(verdicts(question)) }
