@@ -22,6 +22,17 @@ pub fn Alloy.reported_proportions(self, mixture: Mixture) -> List<Fraction> {
   masses.proportions(mixture, @phases)
 }
 
+// The report gives this share of the atoms as `reported`.
+pub spec fn Alloy.reports_as(
+  self,
+  addition: Addition,
+  by_atoms: Fraction,
+  reported: Fraction,
+) -> Bool {
+  masses = @masses else return reported == by_atoms
+  masses.are_same_point(addition, by_atoms, reported)
+}
+
 pub fn Alloy.reported_share(self, addition: Addition, by_atoms: Fraction) -> Fraction {
   masses = @masses else return by_atoms
   masses.added_share(addition, by_atoms)

@@ -31,14 +31,6 @@ pub spec fn Interval.has(self, share: Fraction) -> Bool {
     and (share.gap_to(@to) > 0 or (@includes_to and share.gap_to(@to) == 0))
 }
 
-pub fn Interval.starts_by(self, share: Fraction) -> Bool {
-  if @includes_from { not share.is_below(@from) } else { @from.is_below(share) }
-}
-
-pub fn Interval.lasts_until(self, share: Fraction) -> Bool {
-  if @includes_to { not @to.is_below(share) } else { share.is_below(@to) }
-}
-
 // The alloy can settle into a mixture that has a brittle phase.
 pub spec fn can_be_brittle(phases: [Phase], alloy: [Int]) -> Bool {
   any lowest: Recipe {

@@ -4,8 +4,10 @@
 // brittle phases. Where the nearest limits would allow more, they're moved inward.
 import ./addition { Addition }
 import ./alloy { Alloy }
-import ./brittleness { Interval, Ranges }
+import ./brittleness { Interval, Ranges, can_be_brittle, can_be_ductile, is_in }
 import ./fraction { Fraction }
+
+part proofs/specification
 
 pub type Decimals = Int where 0 <= it <= 6  // These limits come from the owner.
 
@@ -19,6 +21,44 @@ pub data Limits { low: Int, high: Int }
 // How many of those steps make 100%.
 type Scale = Int where it > 0
 
+// The foundry may deliver this share.
+spec fn Limits.allow(self, share: Fraction, scale: Int) -> Bool {
+  (top, bottom) = (share.numerator.value(), share.denominator.value())
+  @low * bottom <= top * scale <= @high * bottom
+}
+
+// Something forms, and however a tie falls, none of it is brittle.
+spec fn is_free_at(alloy: Alloy, addition: Addition, share: Fraction) -> Bool {
+  atoms = addition.atoms_at(share)
+  can_be_ductile(alloy.phases, atoms) and not can_be_brittle(alloy.phases, atoms)
+}
+
+// The share is at most half a step below, or less than half a step above.
+spec fn is_nearest(steps: Int, share: Fraction, scale: Int) -> Bool {
+  (top, bottom) = (share.numerator.value(), share.denominator.value())
+  (2 * steps - 1) * bottom <= 2 * top * scale < (2 * steps + 1) * bottom
+}
+
+spec fn is_within_a_step(steps: Int, share: Fraction, scale: Int) -> Bool {
+  (top, bottom) = (share.numerator.value(), share.denominator.value())
+  (steps - 1) * bottom <= top * scale <= (steps + 1) * bottom
+}
+
+// A share of this many steps is in the range if it clears both its start and its end.
+spec fn clears_start(steps: Int, range: Interval, scale: Int) -> Bool {
+  room = steps * range.from.denominator.value() - range.from.numerator.value() * scale
+  room > 0 or (room == 0 and range.includes_from)
+}
+
+spec fn clears_end(steps: Int, range: Interval, scale: Int) -> Bool {
+  room = range.to.numerator.value() * scale - steps * range.to.denominator.value()
+  room > 0 or (room == 0 and range.includes_to)
+}
+
+spec fn Limits.are_in(self, range: Interval, scale: Int) -> Bool {
+  clears_start(@low, range, scale) and clears_end(@high, range, scale)
+}
+
 // `ranges` are the addition's, by atoms. The limits are by weight if the alloy is.
 pub fn limits(
   alloy: Alloy,
@@ -26,6 +66,18 @@ pub fn limits(
   ranges: Ranges,
   decimals: Decimals,
 ) -> List<Limits> {
+  proved require every share: Fraction {
+    if is_in(ranges.free, share) { is_free_at(alloy, addition, share) }
+  }
+
+  // No brittle phase can form in anything that the foundry may deliver.
+  claim every share: Fraction, reported: Fraction {
+    if alloy.reports_as(addition, share, reported)
+        and any line in result { line.allow(reported, 100 * 10.pow(decimals)) } {
+      is_free_at(alloy, addition, share)
+    }
+  }
+
   scale = 100 * 10.pow(decimals)
   free = alloy.reported_ranges(addition, ranges).free
   first = free.first() else return []
@@ -41,30 +93,100 @@ pub fn limits(
 }
 
 fn free_along(alloy: Alloy, addition: Addition) -> List<Interval> {
+  claim every share: Fraction, reported: Fraction {
+    if alloy.reports_as(addition, share, reported) and is_in(result, reported) {
+      is_free_at(alloy, addition, share)
+    }
+  }
+
   ranges = brittleness.ranges(proof_only(addition), alloy.phases, addition.stages(alloy.phases))
   alloy.reported_ranges(addition, ranges).free
 }
 
 // Returns none if the range is too narrow for any limits.
 fn limits_of(range: Interval, all_free: [Interval], scale: Scale) -> Limits? {
+  claim every share: Fraction {
+    if result is some(line) and line.allow(share, scale) {
+      range.has(share) or is_in(all_free, share)
+    }
+  } by {
+    if result is some(line) { limits_hold_between(line, range, scale) }
+  }
+
+  claim if result is some(line) {
+    line.low <= line.high
+      and is_within_a_step(line.low, range.from, scale)
+      and is_within_a_step(line.high, range.to, scale)
+  }
+
+  // The nearest limits are only moved if no free range holds them.
+  claim every nearest: Limits {
+    if is_nearest(nearest.low, range.from, scale)
+        and is_nearest(nearest.high, range.to, scale)
+        and nearest.low <= nearest.high
+        and any free in all_free { nearest.are_in(free, scale) } {
+      result == nearest
+    }
+  }
+
+  // No share of the range that has so few decimals is given up.
+  claim every steps: Int {
+    if clears_start(steps, range, scale) and clears_end(steps, range, scale) {
+      result is some(line) and line.low <= steps <= line.high
+    }
+  }
+
   var limits = Limits { low: nearest_step(range.from, scale), high: nearest_step(range.to, scale) }
   if limits.fit_in(all_free, scale) { return limits }
 
-  if not range.lasts_until(Fraction.of_ints(limits.high, scale)) { limits.high -= 1 }
+  if is_above(limits.high, range, scale) { limits.high -= 1 }
   if limits.fit_in(all_free, scale) { return limits }
 
-  if not range.starts_by(Fraction.of_ints(limits.low, scale)) { limits.low += 1 }
+  if is_below(limits.low, range, scale) { limits.low += 1 }
   if limits.low <= limits.high { limits } else { none }
 }
 
 // The limits are in order, and one range holds them both.
 fn Limits.fit_in(self, ranges: [Interval], scale: Scale) -> Bool {
-  (low, high) = (Fraction.of_ints(@low, scale), Fraction.of_ints(@high, scale))
-  @low <= @high and ranges.any(range => range.starts_by(low) and range.lasts_until(high))
+  claim result == (@low <= @high and any range in ranges { @are_in(range, scale) })
+  claim every share: Fraction {
+    if result and @allow(share, scale) { is_in(ranges, share) }
+  }
+
+  prove every range in ranges {
+    if @are_in(range, scale) { @allow_only(range, scale) }
+  } by {
+    limits_hold_between(self, range, scale)
+  }
+
+  @low <= @high
+    and ranges.any(range => not is_below(@low, range, scale) and not is_above(@high, range, scale))
+}
+
+fn is_below(steps: Int, range: Interval, scale: Scale) -> Bool {
+  claim result == not clears_start(steps, range, scale)
+
+  side = side_of(steps, range.from, scale)
+  side < 0 or (side == 0 and not range.includes_from)
+}
+
+fn is_above(steps: Int, range: Interval, scale: Scale) -> Bool {
+  claim result == not clears_end(steps, range, scale)
+
+  side = side_of(steps, range.to, scale)
+  side > 0 or (side == 0 and not range.includes_to)
+}
+
+// This is negative if the steps are below the share, and positive if they're above it.
+fn side_of(steps: Int, share: Fraction, scale: Scale) -> Int {
+  share.denominator.mul_int(steps).compare(share.numerator.mul_int(scale))
 }
 
 fn nearest_step(share: Fraction, scale: Scale) -> Int {
+  require share.sign() >= 0
+  claim is_nearest(result, share, scale)
+
   steps = share.numerator.mul_int(scale).div_rounded(share.denominator, :half_up)
     else panic("a denominator isn't zero")
-  steps.to_int() else panic("a share is from 0 to 1")
+  steps.to_int() else panic("a share is at most 1")
 }
