@@ -7,8 +7,6 @@ import ./alloy { Alloy }
 import ./brittleness { Interval, Ranges, can_be_brittle, can_be_ductile, is_in }
 import ./fraction { Fraction }
 
-part proofs/specification
-
 pub type Decimals = Int where 0 <= it <= 6  // These limits come from the owner.
 
 pub fn parse_decimals(digit: Str) -> Decimals? {
@@ -57,6 +55,12 @@ spec fn clears_end(steps: Int, range: Interval, scale: Int) -> Bool {
 
 spec fn Limits.are_in(self, range: Interval, scale: Int) -> Bool {
   clears_start(@low, range, scale) and clears_end(@high, range, scale)
+}
+
+spec fn Limits.allow_only(self, range: Interval, scale: Int) -> Bool {
+  every share: Fraction {
+    if @allow(share, scale) { range.has(share) }
+  }
 }
 
 // `ranges` are the addition's, by atoms. The limits are by weight if the alloy is.
@@ -110,7 +114,7 @@ fn limits_of(range: Interval, all_free: [Interval], scale: Scale) -> Limits? {
       range.has(share) or is_in(all_free, share)
     }
   } by {
-    if result is some(line) { limits_hold_between(line, range, scale) }
+    prove if result is some(line) and line.are_in(range, scale) { line.allow_only(range, scale) }
   }
 
   claim if result is some(line) {
@@ -155,8 +159,6 @@ fn Limits.fit_in(self, ranges: [Interval], scale: Scale) -> Bool {
 
   prove every range in ranges {
     if @are_in(range, scale) { @allow_only(range, scale) }
-  } by {
-    limits_hold_between(self, range, scale)
   }
 
   @low <= @high
