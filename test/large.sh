@@ -27,6 +27,11 @@ expect_count 499 '^  To reach B '
 expect_count 1 '^  To reach B 50%, add 10$'
 expect_count 1 '^  0% <= B <= 396/797 (~49.69%)$'
 
+# The first limit is below the start, so the addition is followed twice. The range ends at 49.686...%.
+"$PROGRAM" line.csv A=bal B=0.04 --add B --by-weight masses.csv --decimals 1 > out
+printf '%s\n' '  B 0.0% to 49.6%' '  B 50.4% to 100.0%' > expected
+tail -n 2 out | diff expected -
+
 # A bowl of four elements in steps of 5%, and one phase that's barely too high.
 awk 'BEGIN {
   print "phase,energy_per_atom,brittle,A,B,C,D"
