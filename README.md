@@ -3,7 +3,7 @@
 Finds which phases a metal mixture separates into, in exact proportions, from your table of
 compositions and energies. It can follow the addition of one element, solve for every point where a
 phase appears or vanishes, and give the ranges that are free of brittle phases. It works by atoms
-or by weight, and can say what to weigh out.
+or by weight, and can give limits for a specification and say what to weigh out.
 
 Build it with `stet build -o tmp/settle`.
 
@@ -104,6 +104,30 @@ to add is counted from the starting melt,** and not from the line before.
 
 A number with `~` is rounded to the nearest, so it can lie just outside a free range, as 9.808% does here.
 
+## Limits for a specification
+With `--add`, `--decimals N` also gives the free ranges as plain limits that you can copy. N is one digit
+from 0 to 6. They're by atoms or by weight, like the rest of the report. Uncertain ranges aren't given.
+
+    $ tmp/settle examples/springs.csv Fe=bal Ni=40 --add Ti --by-weight examples/masses.csv --decimals 2
+    ...
+    Free of brittle phases:
+      0% <= Ti <= 95734/976129 (~9.808%)
+      Ti = 100% exactly
+
+    Free of brittle phases, to 2 decimals:
+      Ti 0.00% to 9.80%
+      Ti 100.00% only
+
+**Everything from one limit to the other is free of brittle phases,** while the other elements keep their
+ratio.
+- Each end is rounded to the nearest, with a half going up, unless the line would then allow a composition
+  that's brittle, uncertain or can't be made. That limit goes inward instead. Here it's 9.80%, since brittle
+  Fe2Ti forms at 9.81%.
+- A range that's too narrow for any such limits has no line. That can be a single share such as 1/3,
+  or a range that needs more decimals. If there's no line at all, the section says `nowhere`.
+- A limit can be just below your starting share, if the alloy is free there too. To find that out, the
+  addition is followed again from that limit, which can double the time.
+
 ## How far to trust it
 It's proved that no column is read as an element unless its name passes the check for a symbol's form.
 That check itself is only tested. The other proofs start from the phases, the alloy and the masses as
@@ -143,6 +167,12 @@ settled as above, and the answers are then turned into weights.
 - The weights to weigh out add up to exactly the melt, and have the alloy's composition. Each weight to
   add gives the element exactly the share that's beside it.
 
+**Proved of the limits for a specification.**
+- At every share from one limit to the other, by atoms or by weight, something forms and nothing brittle can.
+- A range's limits are in order, and each differs from its exact end by at most one in its last digit.
+- They take in every share of that range that can be written with so few decimals.
+- They're the nearest to its ends whenever a range that was found to be free holds both of those.
+
 **Only tested.** The whole printed report is compared with that of a model which tries every set of
 phases. The drawn tables have up to 22 rows and six elements, with counts of up to 10, and many ties.
 They're tried by atoms and by weight. Larger tables and longer numbers have a few fixed tests.
@@ -151,11 +181,13 @@ They're tried by atoms and by weight. Larger tables and longer numbers have a fe
 - That each element gets its own mass, that every proportion in a report by weight has been converted,
   and that the rest of that report is the same as by atoms.
 - That there's a weight to add for just the points between the start and the end, and that it's above 0.
+- That each free range's limits get their line, in order, that the addition is followed far enough below
+  its start to keep a nearest limit there, and that `--decimals` changes nothing else in the report.
 - That no tie is listed twice, that no blend is listed, and that the order is the table's.
 - That something changes at each point between the start and the end.
 - Turning the checked amounts into proportions by atoms and energies per atom, and all of the wording:
   the name beside each proportion, `<` or `<=`, and writing each number exactly.
 
 The words that the claims use are defined in [src/recipe.stet](src/recipe.stet),
-[src/ties.stet](src/ties.stet), [src/weight.stet](src/weight.stet) and
-[src/weighing.stet](src/weighing.stet), and `stet prove --list-claims` lists the claims.
+[src/ties.stet](src/ties.stet), [src/weight.stet](src/weight.stet), [src/weighing.stet](src/weighing.stet)
+and [src/specification.stet](src/specification.stet), and `stet prove --list-claims` lists the claims.
