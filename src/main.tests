@@ -1197,6 +1197,20 @@ fn delivered(start: Map<Text, Fraction>, added: Str, share: Fraction) -> Map<Tex
   amounts
 }
 
+// This doesn't run the command, which can add a fifth element but can't start with one.
+fn expect_free(question: Question, weights: Map<Text, Fraction>) {
+  masses = mass_table.parse(real_masses)
+  atoms = element_names[..question.element_count].map(name => {
+    (weights.get(name) else fraction.zero).div(masses.get(name) else panic("each has a mass"))
+  })
+
+  mixtures = settle(question.phases, fraction.clear_denominators(atoms)).mixtures()
+  expect not mixtures.is_empty()
+  for mixture in mixtures {
+    expect mixture.parts.all(part => not question.phases[part.phase].is_brittle)
+  }
+}
+
 test "the limits only add a section, and an alloy that's delivered at one isn't brittle" (
   seed: u64,
   decimals: Decimals,
@@ -1214,9 +1228,7 @@ test "the limits only add a section, and an alloy that's delivered at one isn't 
 
     start = amounts_in(ended.stdout.trim_prefix("Alloy: ").cut_text(" All ").0)
     for limit in limits.words().filter(word => word.ends_with("%")) {
-      amounts = as_arguments(delivered(start, added, number_in(limit)))
-      settled = run_command("drawn {amounts} --by-weight masses")
-      expect settled.exit_code == 0 and not settled.stdout.contains("[brittle]")
+      expect_free(question, delivered(start, added, number_in(limit)))
     }
   })
 }
