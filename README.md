@@ -129,10 +129,12 @@ ratio.
   addition is followed again from that limit, which can double the time.
 
 ## How far to trust it
-It's proved that no column is read as an element unless its name passes the check for a symbol's form.
-That check itself is only tested. The other proofs start from the phases, the alloy and the masses as
-they were read, and stop before the report is put into words. They assume that the arithmetic of Stet's
-`big` library is right.
+The proofs cover the calculation, and assume that the arithmetic of Stet's `big` library is right. Reading
+your input and writing the report are only tested, with one exception: it's proved that each column that's
+read as an element has passed the check for a symbol's form. That check itself is only tested.
+
+Whatever is said below of an addition holds only while the other elements keep exactly their ratio. Its
+points and ranges begin at your starting share, and say nothing of lower ones.
 
 **Checked on every run, by a check that's proved sufficient.** If a check failed, the program would
 stop without printing a report. That it always finishes, and that the checks always pass, is only
@@ -154,8 +156,9 @@ tested.
 - A phase appears at a point just if it can form there and not in the range before, or in the range
   after and not there. Vanishing is the reverse.
 - No brittle phase can form at any share in a free range, including an end that belongs to it.
-- The free ranges hold just the shares where something forms and nothing brittle can. The uncertain
-  ones hold just those where the alloy can settle both with a brittle phase and without one.
+- From your starting share up, the free ranges hold just the shares where something forms and nothing
+  brittle can. The uncertain ones hold just those where the alloy can settle both with a brittle phase
+  and without one.
 
 **Proved of each conversion between atoms and weights.** An alloy by weight is turned into atoms and
 settled as above, and the answers are then turned into weights.
@@ -169,9 +172,11 @@ settled as above, and the answers are then turned into weights.
 
 **Proved of the limits for a specification.**
 - At every share from one limit to the other, by atoms or by weight, something forms and nothing brittle can.
-- A range's limits are in order, and each differs from its exact end by at most one in its last digit.
-- They take in every share of that range that can be written with so few decimals.
-- They're the nearest to its ends whenever a range that was found to be free holds both of those.
+- The lower limit is never above the upper one, and each differs from the exact end of its range by at
+  most one in its last digit.
+- A range's limits include every percentage in that range that can be written with N decimals.
+- Both limits are the nearest if the program has found a free range that holds them both. That it looks
+  far enough, and that one limit stays the nearest when only the other has to move, is only tested.
 
 **Only tested.** The whole printed report is compared with that of a model which tries every set of
 phases. The drawn tables have up to 22 rows and six elements, with counts of up to 10, and many ties.
@@ -181,12 +186,13 @@ They're tried by atoms and by weight. Larger tables and longer numbers have a fe
 - That each element gets its own mass, that every proportion in a report by weight has been converted,
   and that the rest of that report is the same as by atoms.
 - That there's a weight to add for just the points between the start and the end, and that it's above 0.
-- That each free range's limits get their line, in order, that the addition is followed far enough below
-  its start to keep a nearest limit there, and that `--decimals` changes nothing else in the report.
+- That no line of limits is missing or out of order, and that `--decimals` changes nothing else in the
+  report.
 - That no tie is listed twice, that no blend is listed, and that the order is the table's.
 - That something changes at each point between the start and the end.
 - Turning the checked amounts into proportions by atoms and energies per atom, and all of the wording:
-  the name beside each proportion, `<` or `<=`, and writing each number exactly.
+  the name beside each proportion, `<` or `<=`, and the digits of each number, including a limit or one
+  with `~`.
 
 The words that the claims use are defined in [src/recipe.stet](src/recipe.stet),
 [src/ties.stet](src/ties.stet), [src/weight.stet](src/weight.stet), [src/weighing.stet](src/weighing.stet)
