@@ -1,5 +1,66 @@
 # Reviews
 
+## 2027-01-08, a second review, at 1fb8407
+**One bug found, in speed. No wrong answer found.**
+
+### Bug: the place of the pure elements' rows can still turn seconds into minutes
+The table has the four pure elements and two series of phases, each in even steps between two compositions.
+Every energy is 0, and the alloy has the composition of the second series' middle phase.
+
+    n=200
+    head='phase,energy_per_atom,brittle,A,B,C,D'
+    pure='A,0,no,1,,, B,0,no,,1,, C,0,no,,,1, D,0,no,,,,1'
+    P=$(for i in $(seq 0 $n); do echo P$i,0,no,$((3*n-2*i)),$((2*n-2*i)),$((2*n-i)),$n; done)
+    Q=$(for i in $(seq 0 $n); do echo Q$i,0,no,$((n-i)),$n,$((3*i)),$((2*n+i)); done)
+    printf '%s\n' $head $pure $P $Q > tmp/first.csv
+    printf '%s\n' $head $P $Q $pure > tmp/last.csv
+    time tmp/main tmp/first.csv A=1 B=2 C=3 D=5 > tmp/first.out
+    time tmp/main tmp/last.csv A=1 B=2 C=3 D=5 > tmp/last.out
+
+**What's right:** both take about as long. NOTES.md says "Wherever the pure elements' rows are, an answer is
+about as fast as with them first", as the owner asked in the ticket of 79c19ed. README.md says that it "makes
+little difference".
+
+**What it did:** both list the same mixtures, but with the pure elements last it's up to 220 times as slow.
+
+| n | Phases | Ties | Pure elements first | Pure elements last |
+|-|-|-|-|-|
+| 100 | 206 | 7,753 | 0.5 s | 23 s, and 41 s on a second run |
+| 200 | 406 | 30,503 | 1.6 s | 356 s |
+
+It isn't just this table. Fifteen random ones with two or three such series, and about 125 rows, were at
+least 15 times as slow.
+
+### What else I tried
+- About 1,150 tables of tied phases in all, timed with the pure elements first and last. Besides series, they
+  had boxes, faces, clusters and repeated compositions. The worst box that I timed again was 5 times as slow.
+- 600 tables of about 30 to 250 rows and 3 to 5 elements, half of them by weight. Shuffling the columns and
+  giving scaled formulas with `energy_per_formula` changed no answer. Shuffling the rows and shifting each
+  element's zero of energy changed only the order and the lowest energy.
+- Feeding those reports back in, if they had up to four elements. Each of 5,450 points gave the same mixtures
+  as an alloy of its own, and no limit was brittle. The printed proportions at each point made exactly the
+  alloy, each weight to add reached its share, and each `~` was the nearest.
+- Options among the amounts, `--add=Ti`, `--`, odd file names, a folder, a closed output, and spreadsheet
+  exports with UTF-16, semicolons, a trailing comma or a typographic minus. Each was read rightly or refused.
+
+### For the owner to decide
+These follow the rules as they're written, but could hurt a user. The first three use the files in examples/.
+
+1. **A row that's commented out still counts.** Put `#` before Ni3Ti in springs.csv, and it's read as a phase
+   called `#Ni3Ti`. `Fe=60 Ni=40 --add Ti --decimals 2` still says `Ti 0.00% to 11.76%`, where with that row
+   deleted it says `Ti 0.00% only`. Should a name that begins with `#` be refused?
+2. **The rounded weight to add can make a brittle alloy.** By weight, `Fe=bal Ni=40 --add Ti --melt 200` says
+   to add `~21.75` to reach the end of the free range. `Fe=120 Ni=80 Ti=21.75` has 0.003% of Fe2Ti. README.md
+   warns of `~`, but there's no safe weight even with `--decimals`. Should it give one for each limit?
+3. **A near tie gives no warning.** With sigma's energy at 0, `Fe=1 --add Cr` calls `0% < Cr < 100%` uncertain.
+   At `1e-17`, which a spreadsheet's subtraction can leave, it's all free. Should a free range say how close a
+   brittle phase comes to forming?
+4. **A finely stepped solid solution takes minutes.** Take the energy 0.1 × Σ x ln x, to full precision. For Fe
+   and Ni, `Fe=1 --add Ni` takes 7 s in steps of 0.1%, and 10 minutes in steps of 0.01% (10,001 rows). For four
+   elements in steps of 1% (176,851 rows), `Fe=bal Ni=42 Cr=5.3 Ti=2.54` takes 2 s, but with `--add Ti` I
+   stopped it after 15 minutes. I didn't count that as a bug, since the spec's phases are distinct solids and
+   README.md gives 20 s for 2,000 of them. Do you need such tables?
+
 ## 2027-01-08, at fb32a58
 **No bug found.**
 
