@@ -1,12 +1,7 @@
 # Notes
 
 ## Open questions
-- **Is it right that `--decimals` doesn't always round to the nearest?** The ticket asks for the nearest,
-  but that can break rule 6. With the example files, `Fe=bal Ni=40` by weight is free up to 9.8075...% Ti.
-  The nearest limit is 9.81%, which the foundry may deliver, and brittle Fe2Ti forms there. So in just
-  such cases rule 6 wins: the limit is 9.80%, and a range that's too narrow for any limits has no line.
-- **May a limit be rounded to a composition that the table can't make?** I took it that it may not, since
-  nothing says what forms there, and the rest of the report doesn't call it free.
+None.
 
 ## Rules that must always hold
 1. The phases of a mixture together contain exactly my alloy's amount of each element, and no
@@ -17,7 +12,8 @@
 4. If mixtures tie exactly, I'm told of them all, once each, in whatever order my rows are.
 5. As an element is added, no point where a phase appears or vanishes is missed, and none is made up.
 6. No brittle phase can form in a range that I'm told is free of them. That includes everything from
-   one limit of `--decimals` to the other.
+   one limit of `--decimals` to the other, even if a limit then isn't the nearest. No limit is a
+   composition that the table can't make.
 7. No number is rounded, unless it's marked with `~` and the exact one is beside it, or it's a limit in
    the section of `--decimals`.
 8. No phase is left out because of a column whose name doesn't have the form of a symbol.
@@ -28,6 +24,7 @@
 11. What I'm told to weigh out makes exactly my melt, and each addition brings it exactly to its point.
 12. A limit differs from the exact end of its range by at most one in its last digit.
 13. `--decimals` only adds its section. The rest of the report and the exit code are as they are without it.
+14. The ratio that's stated under the limits is exactly the one at which they're free of brittle phases.
 
 ## Other rules
 - Amounts and proportions are by atoms, or all by weight with `--by-weight`. Either way, the table's rows
@@ -47,6 +44,9 @@
   range goes down by one in its last digit. If that isn't enough, a lower limit that's below the range
   goes up by one. If the limits have then crossed, the range has no line.
 - A limit may be rounded to below the starting alloy's share, if the alloy is free there too.
+- The limits end with the ratio of my other elements, in the heading's order and without any at 0. Its
+  numbers are the smallest whole ones, however long they are. There's no such line if it would name just
+  one element, or if there are no limits. It's there even if the only limit is 100%.
 - The added element doesn't count among the alloy's four, so it may be a fifth.
 - A range where a brittle mixture ties with one that isn't brittle is uncertain, and not free.
 - A huge tie isn't summarized. Every mixture is listed.
