@@ -117,9 +117,12 @@ from 0 to 6. They're by atoms or by weight, like the rest of the report. Uncerta
     Free of brittle phases, to 2 decimals:
       Ti 0.00% to 9.80%
       Ti 100.00% only
+      Only while Fe : Ni is 3 : 2 by weight.
 
 **Everything from one limit to the other is free of brittle phases,** while the other elements keep their
 ratio.
+- The last line gives that ratio exactly, in the smallest whole numbers. It allows no tolerance:
+  `Fe=bal Ni=36 Ti=9.8` forms brittle Fe2Ti. There's no such line for just one other element.
 - Each end is rounded to the nearest, with a half going up, unless the line would then allow a composition
   that's brittle, uncertain or can't be made. That limit goes inward instead. Here it's 9.80%, since brittle
   Fe2Ti forms at 9.81%.

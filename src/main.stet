@@ -90,7 +90,7 @@ fn work_out(options: Options) -> Answer {
     sections.push(report.free_ranges(asked.reported_ranges(addition, ranges), element))
     if decimals is some(places) {
       limits = specification.limits(asked, addition, ranges, places)
-      sections.push(report.free_limits(limits, places, element))
+      sections.push(report.free_limits(asked, addition, limits, places))
     }
   }
 

@@ -584,6 +584,7 @@ test "the limits are by weight, and come before what to weigh out" with scenario
         Free of brittle phases, to 2 decimals:
           Ti 2.50% to 10.48%
           Ti 100.00% only
+          Only while Fe : Ni : Cr is 502 : 420 : 53 by weight.
 
         To weigh out, for a melt of 250:
           Fe 125.5, Ni 105, Cr 13.25, Ti 6.25
@@ -790,9 +791,50 @@ test "a limit isn't rounded up to 9.81% Ti, where the springs' alloy is brittle"
       Free of brittle phases, to 2 decimals:
         Ti 0.00% to 9.80%
         Ti 100.00% only
+        Only while Fe : Ni is 3 : 2 by weight.
       """
     expect section("springs Fe=bal Ni=36.076 Ti=9.81 --by-weight masses", 1).contains("[brittle]")
     expect not section("springs Fe=bal Ni=36.08 Ti=9.8 --by-weight masses", 1).contains("[brittle]")
+  })
+}
+
+test "the ratio is in the heading's order, without the added element or one at 0" with scenarios {
+  with_tool(() => {
+    expect section("springs Ni=1/2 Ti=0.05 Cr=0 Fe=0.75 --add Ti --stability --decimals 1", 4)
+      == """
+        Free of brittle phases, to 1 decimal:
+          Ti 3.8% to 11.7%
+          Ti 100.0% only
+          Only while Ni : Fe is 2 : 3 by atoms.
+        """
+  })
+}
+
+test "the ratio is exact however long it is, and is given for any limit" with scenarios {
+  with_tool(() => {
+    expect section("springs Fe=2 Cr=6e-30 --add Ti --decimals 0 --by-weight masses", 4) == """
+      Free of brittle phases, to 0 decimals:
+        Ti 0% only
+        Ti 100% only
+        Only while Fe : Cr is 1000000000000000000000000000000 : 3 by weight.
+      """
+    expect section("springs Fe=1 Ti=1 Ni=1 --add Ti --decimals 0", 4) == """
+      Free of brittle phases, to 0 decimals:
+        Ti 100% only
+        Only while Fe : Ni is 1 : 1 by atoms.
+      """
+  })
+}
+
+test "there's no ratio of just one element, or with no limits" with scenarios {
+  with_tool(() => {
+    header = "phase,energy_per_atom,brittle,A,B,C\n"
+    write_file("t.csv", header + "A,0,no,1,,\nB,0,no,,1,\nC,0,yes,,,1\nA3C,-0.1,no,3,,1\n")
+    expect section("t.csv A=2 B=0 --add C --decimals 0", 4)
+      == "Free of brittle phases, to 0 decimals:\n  C 0% to 25%"
+    write_file("t.csv", header + "A,0,no,1,,\nB,0,yes,,1,\nC,0,yes,,,1\n")
+    expect section("t.csv A=2 B=1 --add C --decimals 0", 4)
+      == "Free of brittle phases, to 0 decimals:\n  nowhere"
   })
 }
 
@@ -1197,6 +1239,16 @@ fn delivered(start: Map<Text, Fraction>, added: Str, share: Fraction) -> Map<Tex
   amounts
 }
 
+// Reads the line that ends the limits, if they have one.
+fn ratio_in(limits: Str) -> Map<Text, Fraction>? {
+  line = try limits.cut_text("Only while ").1
+  (names, some(rest)) = line.cut_text(" is ") else panic("a ratio has numbers")
+  numbers = rest.split_text(" : ").map(number => number_in(number))
+  var amounts = Map<Text, Fraction>()
+  for at, name in names.split_text(" : ").list() { amounts[name] = numbers[at] }
+  amounts
+}
+
 // This doesn't run the command, which can add a fifth element but can't start with one.
 fn expect_free(question: Question, weights: Map<Text, Fraction>) {
   masses = mass_table.parse(real_masses)
@@ -1226,7 +1278,9 @@ test "the limits only add a section, and an alloy that's delivered at one isn't 
     expect run_command(arguments)
       == CommandResult { ..ended, stdout: ended.stdout.replace("\n\n{limits}", "") }
 
-    start = amounts_in(ended.stdout.trim_prefix("Alloy: ").cut_text(" All ").0)
+    // The foundry sees just this section, unless there's only one other element.
+    start =
+      ratio_in(limits) else amounts_in(ended.stdout.trim_prefix("Alloy: ").cut_text(" All ").0)
     for limit in limits.words().filter(word => word.ends_with("%")) {
       expect_free(question, delivered(start, added, number_in(limit)))
     }

@@ -360,7 +360,19 @@ fn limits(pieces: [Piece], question: Question, element: Size, places: Int) -> Te
   }
 
   "Free of brittle phases, to {places} decimal{if places == 1 { "" } else { "s" }}:"
-    + if lines.is_empty() { "\n  nowhere" } else { lines }
+    + if lines.is_empty() { "\n  nowhere" } else { lines + condition(question, element) }
+}
+
+fn condition(question: Question, added: Size) -> Text {
+  amounts = starting_amounts(question)
+  others = named_elements(question).filter(element => element != added and amounts[element] > 0)
+  if others.size == 1 { return "" }
+
+  var divisor = amounts[others[0]]
+  while others.any(element => amounts[element] % divisor != 0) { divisor -= 1 }
+  names = others.map(element => element_names[element]).join(" : ")
+  numbers = others.map(element => "{amounts[element] / divisor}").join(" : ")
+  "\n  Only while {names} is {numbers} by {if question.masses is none { "atoms" } else { "weight" }}."
 }
 
 fn weighing(melt: Ratio, pieces: [Piece], question: Question) -> Text {

@@ -5,7 +5,7 @@ import ./brittleness { Interval, Ranges }
 import ./fraction { Fraction }
 import ./mixture { Mixture, Phase, shares }
 import ./phase_table { PhaseTable }
-import ./specification { Decimals, Limits }
+import ./specification { Decimals, Limits, host_ratio }
 import ./stability { judge }
 import ./weighing { Weighing }
 
@@ -117,7 +117,8 @@ fn bound_sign(is_included: Bool) -> Str {
   if is_included { "<=" } else { "<" }
 }
 
-pub fn free_limits(free: [Limits], decimals: Decimals, element: Str) -> Text {
+pub fn free_limits(alloy: Alloy, addition: Addition, free: [Limits], decimals: Decimals) -> Text {
+  element = alloy.elements[addition.element]
   places = decimals.with_noun("decimal", "decimals")
   var lines: List<Text> = ["Free of brittle phases, to {places}:"]
   if free.is_empty() { lines.push("  nowhere") }
@@ -126,7 +127,22 @@ pub fn free_limits(free: [Limits], decimals: Decimals, element: Str) -> Text {
     lines.push(if low == high { "  {element} {low} only" } else { "  {element} {low} to {high}" })
   }
 
+  if not free.is_empty() and condition(alloy, addition) is some(text) { lines.push("  {text}") }
   lines.join("\n")
+}
+
+// Returns none if there's just one element beside the added one.
+fn condition(alloy: Alloy, addition: Addition) -> Text? {
+  var names = List<Text>(), numbers = List<Text>()
+  for element, number in host_ratio(alloy, addition) {
+    if number.is_zero() { continue }
+    names.push(alloy.elements[element])
+    numbers.push(number.decimal())
+  }
+
+  if names.size == 1 { return none }
+  measure = if alloy.masses is none { "atoms" } else { "weight" }
+  "Only while {names.join(" : ")} is {numbers.join(" : ")} by {measure}."
 }
 
 fn limit(steps: Int, decimals: Decimals) -> Text {

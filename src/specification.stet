@@ -2,10 +2,12 @@
 //
 // A foundry may deliver anything from one limit to the other, so all of that has to be free of
 // brittle phases. Where the nearest limits would allow more, they're moved inward.
+import big { Integer }
 import ./addition { Addition }
 import ./alloy { Alloy }
 import ./brittleness { Interval, Ranges, can_be_brittle, can_be_ductile, is_in }
 import ./fraction { Fraction }
+import ./mixture { shares }
 
 pub type Decimals = Int where 0 <= it <= 6  // These limits come from the owner.
 
@@ -94,6 +96,12 @@ pub fn limits(
   }
 
   free.filter_map(range => limits_of(range, all_free, scale))
+}
+
+// Returns the ratio that the limits hold at, with a number for each of the alloy's elements. That
+// of the added one is 0. They're the smallest whole numbers, since the shares add up to 1.
+pub fn host_ratio(alloy: Alloy, addition: Addition) -> List<Integer> {
+  fraction.clear_denominators(alloy.masses?.shares(addition.host) else shares(addition.host))
 }
 
 fn free_along(alloy: Alloy, addition: Addition) -> List<Interval> {
