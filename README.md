@@ -175,6 +175,8 @@ settled as above, and the answers are then turned into weights.
 
 **Proved of the limits for a specification.**
 - At every share from one limit to the other, by atoms or by weight, something forms and nothing brittle can.
+- At each of those shares, the other elements are in exactly the ratio that's worked out for the last line.
+  Just those that your alloy has get a number above 0.
 - The lower limit is never above the upper one, and each differs from the exact end of its range by at
   most one in its last digit.
 - A range's limits include every percentage in that range that can be written with N decimals.
@@ -191,6 +193,7 @@ They're tried by atoms and by weight. Larger tables and longer numbers have a fe
 - That there's a weight to add for just the points between the start and the end, and that it's above 0.
 - That no line of limits is missing or out of order, and that `--decimals` changes nothing else in the
   report.
+- That the ratio's numbers are the smallest, that each is beside its own element, and when its line is given.
 - That no tie is listed twice, that no blend is listed, and that the order is the table's.
 - That something changes at each point between the start and the end.
 - Turning the checked amounts into proportions by atoms and energies per atom, and all of the wording:

@@ -5,6 +5,7 @@ import ./fraction { Fraction }
 import ./mass_table { MassTable }
 import ./mixture { Atoms, Mixture, Phase }
 import ./phase_table { PhaseTable }
+import ./recipe { item }
 import ./weight { Masses }
 
 const max_elements = 4  // This limit comes from the spec.
@@ -20,6 +21,12 @@ pub data Alloy {
 pub fn Alloy.reported_proportions(self, mixture: Mixture) -> List<Fraction> {
   masses = @masses else return mixture.proportions(@phases)
   masses.proportions(mixture, @phases)
+}
+
+// How much of the element is in these atoms, as the report measures it.
+pub spec fn Alloy.reported_amount(self, element: Int, atoms: [Int]) -> Int {
+  masses = @masses else return item(atoms, element)
+  masses.weight_of(element, atoms)
 }
 
 // The report gives this share of the atoms as `reported`.

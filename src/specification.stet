@@ -7,7 +7,10 @@ import ./addition { Addition }
 import ./alloy { Alloy }
 import ./brittleness { Interval, Ranges, can_be_brittle, can_be_ductile, is_in }
 import ./fraction { Fraction }
-import ./mixture { shares }
+import ./mixture { shares, total_value, value_at }
+import ./recipe { item, values }
+
+part proofs/specification
 
 pub type Decimals = Int where 0 <= it <= 6  // These limits come from the owner.
 
@@ -31,6 +34,18 @@ spec fn Limits.allow(self, share: Fraction, scale: Int) -> Bool {
 spec fn is_free_at(alloy: Alloy, addition: Addition, share: Fraction) -> Bool {
   atoms = addition.atoms_at(share)
   can_be_ductile(alloy.phases, atoms) and not can_be_brittle(alloy.phases, atoms)
+}
+
+// All of the elements but the added one are in this ratio, by weight if the alloy is.
+spec fn have_ratio(alloy: Alloy, addition: Addition, atoms: [Int], ratio: [Integer]) -> Bool {
+  every one in 0..atoms.size {
+    every other in 0..atoms.size {
+      if one != addition.element and other != addition.element {
+        alloy.reported_amount(one, atoms) * value_at(ratio, other)
+          == alloy.reported_amount(other, atoms) * value_at(ratio, one)
+      }
+    }
+  }
 }
 
 // The share is at most half a step below, or less than half a step above.
@@ -101,7 +116,20 @@ pub fn limits(
 // Returns the ratio that the limits hold at, with a number for each of the alloy's elements. That
 // of the added one is 0. They're the smallest whole numbers, since the shares add up to 1.
 pub fn host_ratio(alloy: Alloy, addition: Addition) -> List<Integer> {
-  fraction.clear_denominators(alloy.masses?.shares(addition.host) else shares(addition.host))
+  // Just the other elements that the alloy has get a number.
+  claim result.size == addition.host.size and every element, number in result {
+    number.value().sign() == value_at(addition.host, element).sign()
+  }
+
+  // They're in this ratio in every composition that `is_free_at` speaks of.
+  claim every share: Fraction {
+    have_ratio(alloy, addition, addition.atoms_at(share), result)
+  }
+
+  host_shares = alloy.masses?.shares(addition.host) else shares(addition.host)
+  ratio = fraction.clear_denominators(host_shares)
+  proof ratio_is_kept(alloy, addition, host_shares, ratio)
+  ratio
 }
 
 fn free_along(alloy: Alloy, addition: Addition) -> List<Interval> {
