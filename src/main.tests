@@ -1030,6 +1030,20 @@ test "a symbol needn't be a real element's, and may have spaces around it" with 
   })
 }
 
+fn refused_comment(name: Str, line: Int) -> CommandResult {
+  refused(
+    "t.csv, line {line}: {name} begins with #, but a table has no comments: "
+      + "delete the row or rename it"
+  )
+}
+
+test "a row that's commented out is refused, and doesn't give a free range" with scenarios {
+  with_tool(() => {
+    write_file("t.csv", springs_table.replace("Ni3Ti", "#Ni3Ti"))
+    expect run_command("t.csv Fe=60 Ni=40 --add Ti --decimals 2") == refused_comment("#Ni3Ti", 10)
+  })
+}
+
 test "a reader that goes away ends the tool with 141" with scenarios {
   with_tool(() => {
     process = start_command("plain A=1")
