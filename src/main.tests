@@ -1044,6 +1044,49 @@ test "a row that's commented out is refused, and doesn't give a free range" with
   })
 }
 
+test "a name that begins with # is refused in any column, even if it's left out" with scenarios {
+  with_tool(() => {
+    write_file(
+      "t.csv",
+      "A,B,C,phase,energy_per_atom,brittle\n1,,,A,0,no\n,1,,B,0,no\n1,,1,  # AC,-0.1,yes\n",
+    )
+    expect run_command("t.csv A=1 B=1") == refused_comment("# AC", 4)
+  })
+}
+
+test "a # later in a name is fine" with scenarios {
+  with_tool(() => {
+    write_file(
+      "t.csv",
+      "phase,energy_per_atom,brittle,A,B\nfcc#1,0,no,1,\nfcc#2,0,no,,1\nAB #,-0.2,no,1,1\n",
+    )
+    expect run_command("t.csv A=3 B=1") == printed("""
+      Alloy: A 75%, B 25%. All proportions are by atoms.
+
+      Lowest energy: -0.1 per atom
+        fcc#1 50% + AB # 50%
+      """)
+  })
+}
+
+test "a row that's commented out is refused, whichever column comes first" (seed: u64)
+    with scenarios {
+  var rng = random.new(seed)
+  question = Question.drawn(seed)
+  var lines: List<Text> = question.table_text(seed).lines().map(line => "{line}")
+  at = rng.between(1, lines.size - 1)
+  lines[at].insert(0, ["#", "# ", "  #", "\t##", "\u{a0}#"][rng.below(5)])
+
+  // A later row may be bad too, but the first is reported.
+  lines.push(["", "short", "\"unclosed", lines[at]][rng.below(4)])
+  with_tool(() => {
+    write_file("t.csv", lines.join("\n"))
+    ended = run_command("t.csv {question.arguments(seed)}")
+    expect ended.exit_code == 2 and ended.stdout == ""
+    expect ended.stderr.starts_with("settle: t.csv, line {at + 1}: ")
+  })
+}
+
 test "a reader that goes away ends the tool with 141" with scenarios {
   with_tool(() => {
     process = start_command("plain A=1")

@@ -7,8 +7,11 @@ import ./fraction { Fraction }
 // How many atoms there are of each element. Phases and alloys list the elements in the same order.
 pub type Atoms = List<Integer>
 
+// A row that begins with # looks as if it doesn't count, so it mustn't become a phase.
+pub type PhaseName = Text where not it.starts_with("#")
+
 // One unit of a phase has these atoms and this energy.
-pub data Phase { name: Text, atoms: Atoms, energy: Integer, is_brittle: Bool }
+pub data Phase { name: PhaseName, atoms: Atoms, energy: Integer, is_brittle: Bool }
 
 // `phase` is a position in the list of phases.
 pub data Part { phase: Size, units: Integer }

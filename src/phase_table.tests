@@ -82,6 +82,17 @@ test "refuses a bad row, and gives its line" {
   expect refusal(header + "\"X,0,,1,").starts_with("2: ")
 }
 
+test "the first bad row is reported, whatever is wrong with a later one" {
+  first = each("#X,0,,1,", "\" #X\",0,,1,", "X,0,,1", "X,0,maybe,1,")
+  later = each("#Y,0,,1,", "Y,0,,1", "\"Y,0,,1,")
+  expect refusal("{header}{first}\n{later}").starts_with("2: ")
+}
+
+test "any other mark is just part of a name" {
+  name = each("//X", ";X", "%X", "!X", "-X", "＃X", "X#")
+  expect parse("{header}{name},0,,1,").phases[0].name == name
+}
+
 test "a damaged table is refused, or else has usable phases" (position: u16, new_byte: u8?) {
   var bytes = copy "{header}\"Fe\",0,no,1,\nFeNi3,-8.9e-2,yes,1/4,0.75\n".bytes
   at = Int(position) % bytes.size
