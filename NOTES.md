@@ -25,6 +25,7 @@ None.
 12. A limit differs from the exact end of its range by at most one in its last digit.
 13. `--decimals` only adds its section. The rest of the report and the exit code are as they are without it.
 14. The ratio that's stated under the limits is exactly the one at which they're free of brittle phases.
+15. No phase in a report has a name that begins with `#`.
 
 ## Other rules
 - Amounts and proportions are by atoms, or all by weight with `--by-weight`. Either way, the table's rows
@@ -66,5 +67,8 @@ None.
   says, whatever the alloy and the options are. The first that isn't is named, with the header's line,
   before any complaint about a row or a repeated column. A missing column, or a name that's blank or
   has a control character, is reported before it.
+- The first bad row is the one that's reported, even if a later one has an unclosed quote. A name that
+  begins with `#` is that row's complaint, unless it has the wrong number of cells or a control character
+  in the name.
 - Phase names have to differ. Elements are spelled as in the header, with the same capitals.
 - A number can have at most 5,000 digits, and a power of ten of at most 5,000 either way.

@@ -15,6 +15,9 @@ It's a CSV file like [examples/springs.csv](examples/springs.csv), whose numbers
     FeNi3,-0.09,no,1,3,,
     Fe2Ti,-0.29,yes,2,,,1
 
+- **A table has no comments.** To leave a phase out, delete its row. A name that begins with `#`, once the
+  spaces around it are dropped, is refused, even if your alloy would leave that phase out. Any other mark is
+  just part of a name, so `fcc#2` is fine, and `//Ni3Ti` still counts as a phase.
 - The energy can be in any unit. If it's for the formula as you wrote it, such as the four atoms of
   FeNi3, call the column `energy_per_formula`.
 - `brittle` is `yes`, `no`, or blank for no.

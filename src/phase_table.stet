@@ -1,7 +1,7 @@
 // Reads the user's table of phases from CSV.
 import csv
 import ./fraction { Fraction }
-import ./mixture { Phase, total }
+import ./mixture { Phase, PhaseName, total }
 import ./table_rows { Row, is_symbol, next_row, read_header }
 
 pub data PhaseTable { elements: List<Text>, phases: List<Phase> }
@@ -22,17 +22,13 @@ pub fn parse(text: Str) -> PhaseTable {
   // A phase with an element that the alloy lacks is left out, so any other column would hide it.
   claim if succeeds { result.elements.all(name => is_symbol(name)) }
 
-  // The header is checked first, since even reading a row can fail.
+  // Each line is checked before the next is read, since even reading a row can fail.
   var reader = csv.reader(text, ',')
   header = read_header(edit reader)
   columns = find_columns(header)
 
-  var rows = List<Row>()
-  while next_row(edit reader) is some(row) { rows.push(row) }
-  if rows.is_empty() { fail header.error("there are no phases under the header") }
-
   var phases = List<Phase>(), names = Set<Text>()
-  for row in rows {
+  while next_row(edit reader) is some(row) {
     phase = read_phase(row, header, columns)
     if not names.add(phase.name) {
       fail row.error("there's already a phase called {phase.name}")
@@ -41,6 +37,7 @@ pub fn parse(text: Str) -> PhaseTable {
     phases.push(phase)
   }
 
+  if phases.is_empty() { fail header.error("there are no phases under the header") }
   PhaseTable { elements: columns.elements.map(at => header.cells[at]), phases }
 }
 
@@ -101,10 +98,14 @@ fn find_columns(header: Row) -> Columns {
 
 fn read_phase(row: Row, header: Row, columns: Columns) -> Phase {
   row.check_size(header)
-  name = row.cells[columns.name]
-  if not is_name(name) {
+  written = row.cells[columns.name]
+  if not is_name(written) {
     fail row.error("the phase needs a name, with no control characters")
   }
+
+  name = PhaseName.of(written) else fail row.error(
+    "{written} begins with #, but a table has no comments: delete the row or rename it"
+  )
 
   is_brittle = match row.cells[columns.brittle].lower_ascii() {
     "yes" => true
