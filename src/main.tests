@@ -4,6 +4,7 @@ import server/scenarios { CommandResult, run_command, start_command, write_file 
 import ./drawn { Question, element_names }
 import ./fraction { Fraction }
 import ./model_report { expected_report }
+import ./samples { phase_of }
 
 const plain_table = """
   phase,energy_per_atom,brittle,A,B,C,D,E
@@ -100,6 +101,25 @@ test "a tie is listed quickly, in the table's order, with the pure elements last
         A 1/292 (~0.3425%) + B 97/292 (~33.22%) + C 97/292 (~33.22%) + D 97/292 (~33.22%)
       """)
   })
+}
+
+test "two tied series are listed in the table's order, with the pure elements last" with scenarios {
+  set_time_limit(120s)
+  var phases = List.filled_by(11, i => phase_of("P{i}", [30 - 2 * i, 20 - 2 * i, 20 - i, 10], 0))
+  phases += List.filled_by(11, i => phase_of("Q{i}", [10 - i, 10, 3 * i, 20 + i], 0))
+  for element, name in element_names[..4] {
+    phases.push(phase_of(name, List.filled_by(4, at => if at == element { 1 } else { 0 }), 0))
+  }
+
+  question = Question {
+    element_count: 4,
+    phases,
+    amounts: [(0, 1), (1, 2), (2, 3), (3, 5)],
+    added: none,
+  }
+
+  expect expected_report(question, false).text.contains("\n103 mixtures tie exactly")
+  expect_model_report(question, 0, false)
 }
 
 test "exits with 1 if no mixture makes the alloy" with scenarios {
