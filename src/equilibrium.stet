@@ -70,6 +70,9 @@ fn mixtures_on(plane: Plane, phases: [Phase], alloy: [Integer]) -> List<Mixture>
     if has_elements_of(alloy, phase) and plane.height_of(phase).is_zero() { candidates.push(at) }
   }
 
+  // A pure element can complete nearly any blend, so few sets are dead ends until it's been tried.
+  candidates.sort_by(at => not phases[at].is_pure())
+
   empty = Basis.empty(alloy.size)
   proof empty_is_right(empty, phases)
   prove every made: Recipe {

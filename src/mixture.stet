@@ -135,6 +135,8 @@ pub fn shares(counts: [Integer]) -> List<Fraction> {
   counts.map(count => Fraction(count, whole))
 }
 
+pub fn Phase.is_pure(self) -> Bool { @atoms.count(count => not count.is_zero()) == 1 }
+
 pub fn Phase.energy_per_atom(self) -> Fraction { Fraction(@energy, total(@atoms)) }
 
 fn Mixture.atoms_by_part(self, phases: [Phase]) -> List<Integer> {
