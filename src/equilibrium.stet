@@ -70,9 +70,6 @@ fn mixtures_on(plane: Plane, phases: [Phase], alloy: [Integer]) -> List<Mixture>
     if has_elements_of(alloy, phase) and plane.height_of(phase).is_zero() { candidates.push(at) }
   }
 
-  // A pure element can complete nearly any blend, so few sets are dead ends until it's been tried.
-  candidates.sort_by(at => not phases[at].is_pure())
-
   empty = Basis.empty(alloy.size)
   proof empty_is_right(empty, phases)
   prove every made: Recipe {
@@ -83,13 +80,46 @@ fn mixtures_on(plane: Plane, phases: [Phase], alloy: [Integer]) -> List<Mixture>
     lowest_is_completion(plane, empty, candidates, phases, alloy, made)
   }
 
-  var mixtures = completions(empty, candidates, phases, alloy)
+  // A pure element can complete nearly any blend, so few sets are dead ends until it's been tried.
+  ordered = usable(candidates, phases, alloy).sorted_by(at => not phases[at].is_pure())
+  var mixtures = completions(empty, ordered, phases, alloy)
   mixtures.sort_by(mixture => mixture.parts.map(part => part.phase))
   mixtures
 }
 
 fn has_elements_of(alloy: [Integer], phase: Phase) -> Bool {
   every element, count in phase.atoms { count.is_zero() or not alloy[element].is_zero() }
+}
+
+// Leaves out candidates that no mixture of them has. If several planes fit under the alloy, each
+// may touch many such phases, and which plane is found depends on the order of the rows.
+fn usable(candidates: [Size], phases: [Phase], alloy: [Integer]) -> List<Size> {
+  proved require every phase in candidates { phase < phases.size }
+  claim every phase in result { phase < phases.size }
+  claim every made: Recipe {
+    if is_made_from(made, candidates, phases, alloy) { is_made_from(made, result, phases, alloy) }
+  }
+
+  if not has_many_sets(alloy.size, candidates) { return candidates }
+  weights = wall_beside(candidates, candidates, phases, alloy) else return candidates
+  var on_wall = List<Size>()
+  for done, at in candidates {
+    invariant every each in candidates[..done] {
+      dot_value(weights, phases[each].atoms) != 0 or is_among(each, on_wall)
+    }
+
+    if dot(weights, phases[at].atoms).is_zero() { on_wall.push(at) }
+  }
+
+  prove every made: Recipe {
+    if is_made_from(made, candidates, phases, alloy) { is_made_from(made, on_wall, phases, alloy) }
+  } by {
+    if is_made_from(made, candidates, phases, alloy) {
+      plane.no_phase_is_beyond(weights, phases, alloy, made)
+    }
+  }
+
+  if on_wall.size < candidates.size { usable(on_wall, phases, alloy) } else { on_wall }
 }
 
 // Returns each way to make the alloy from all of the basis's phases and some of the candidates. A
@@ -183,13 +213,7 @@ fn is_dead_end(basis: Basis, candidates: [Size], phases: [Phase], alloy: [Intege
   }
 
   needed = basis.slots.filter_map(held => held)
-  allowed = needed + candidates
-  weights = simplex.wall_against(needed, allowed, phases, alloy).potentials
-
-  // A needed phase is beyond the wall and no allowed one is behind it, so any such mixture is
-  // beyond it too. The alloy isn't.
-  if weights.size != alloy.size or dot(weights, alloy).sign() > 0 { return false }
-  if allowed.any(at => dot(weights, phases[at].atoms).sign() < 0) { return false }
+  weights = wall_beside(needed, needed + candidates, phases, alloy) else return false
   if not needed.any(at => dot(weights, phases[at].atoms).sign() > 0) { return false }
   prove every at in 0..phases.size { basis.holds(at) == is_among(at, needed) }
   prove every at, phase in phases {
@@ -204,4 +228,24 @@ fn is_dead_end(basis: Basis, candidates: [Size], phases: [Phase], alloy: [Intege
   }
 
   true
+}
+
+// Returns the weights of a wall, with one of the wanted phases beyond it if that can be. No allowed
+// phase is behind it, so a mixture that has one beyond it is beyond it too. The alloy isn't.
+fn wall_beside(
+  wanted: [Size],
+  allowed: [Size],
+  phases: [Phase],
+  alloy: [Integer],
+) -> List<Integer>? {
+  claim if result is some(wall) {
+    wall.size == alloy.size and dot_value(wall, alloy) <= 0 and every at, phase in phases {
+      not is_among(at, allowed) or dot_value(wall, phase.atoms) >= 0
+    }
+  }
+
+  weights = simplex.wall_against(wanted, allowed, phases, alloy).potentials
+  if weights.size != alloy.size or dot(weights, alloy).sign() > 0 { return none }
+  if allowed.any(at => dot(weights, phases[at].atoms).sign() < 0) { return none }
+  weights
 }

@@ -81,6 +81,23 @@ test "level phases that can't be in the mixture don't slow the search" (seed: u6
   expect settled_sets(phases, alloy) == "[{expected}]"
 }
 
+test "the usable phases are just those that some mixture has" (seed: u64) {
+  set_time_limit(120s)
+  var rng = random.new(seed)
+  phases = List.filled_by(rng.between(12, 15), _ => {
+    var counts = List.filled_by(4, _ => rng.below(2) * rng.below(3))
+    counts[rng.below(4)] += 1
+    phase_of("P", counts, 0)
+  })
+
+  // The alloy is made from two of them, so it's often on an edge or a face of them all.
+  alloy = List.filled_by(4, at => phases[0].atoms[at].add(phases[1].atoms[at]))
+  used = Set.of(lowest_sets(phases, alloy).flat_map(set => set))
+  kept = usable(List<Size>.filled_by(phases.size, at => at), phases, alloy)
+  expect Set.of(kept.map(at => Int(at))).has_all(used)
+  expect kept.size == used.size or not has_many_sets(4, kept)
+}
+
 test "a short list of ties is found quickly, in whatever order the rows are" (seed: u64) {
   set_time_limit(60s)
   var rng = random.new(seed)

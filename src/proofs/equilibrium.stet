@@ -18,6 +18,11 @@ spec fn is_completion(
   }
 }
 
+spec fn is_made_from(made: Recipe, allowed: [Size], phases: [Phase], alloy: [Integer]) -> Bool {
+  made.makes(phases, values(alloy))
+    and every phase in 0..phases.size { not made.has(phase) or is_among(phase, allowed) }
+}
+
 spec fn is_among(phase: Int, candidates: [Size]) -> Bool {
   any each in candidates { each == phase }
 }
