@@ -215,11 +215,8 @@ fn is_dead_end(basis: Basis, candidates: [Size], phases: [Phase], alloy: [Intege
   needed = basis.slots.filter_map(held => held)
   weights = wall_beside(needed, needed + candidates, phases, alloy) else return false
   if not needed.any(at => dot(weights, phases[at].atoms).sign() > 0) { return false }
-  prove every at in 0..phases.size { basis.holds(at) == is_among(at, needed) }
-  prove every at, phase in phases {
-    if is_among(at, needed) or is_among(at, candidates) { dot_value(weights, phase.atoms) >= 0 }
-  }
 
+  // Every completion would have this phase, which is beyond the wall.
   prove any at, phase in phases { basis.holds(at) and dot_value(weights, phase.atoms) > 0 }
   prove every made: Recipe { not is_completion(made, basis, candidates, phases, alloy) } by {
     if is_completion(made, basis, candidates, phases, alloy) {

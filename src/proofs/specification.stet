@@ -76,8 +76,8 @@ proof fn counts_agree(
       a * y == b * x
     }
   } by {
+    // Both numbers are their amounts times unit / whole.
     fraction.ratios_agree(shares[one], x, unit.value(), a, whole)
     fraction.ratios_agree(shares[other], y, unit.value(), b, whole)
-    prove (a * y - b * x) * unit.value() == 0
   }
 }
