@@ -51,7 +51,8 @@ None.
 - The added element doesn't count among the alloy's four, so it may be a fifth.
 - A range where a brittle mixture ties with one that isn't brittle is uncertain, and not free.
 - A huge tie isn't summarized. Every mixture is listed.
-- Wherever the pure elements' rows are, an answer is about as fast as with them first.
+- Wherever the pure elements' rows are, an answer is about as fast as with them first. The order of the
+  other rows may matter, as README.md says.
 - In a tie, a phase appears when the first tied mixture has it, and vanishes when the last loses it.
   A point where only the choice of mixtures changes is reported too.
 - A point's events are in order: those on reaching it, and then those on leaving it. So a phase that

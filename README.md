@@ -28,6 +28,8 @@ It's a CSV file like [examples/springs.csv](examples/springs.csv), whose numbers
 - **A column such as `T` or `Tc` is still taken as an element.** Unless you name it in the alloy or
   add it, each phase with an amount there is left out, even a brittle one. The report's "Left out"
   line shows that.
+- **A file that's cut short is accepted if what's left is valid.** That goes for the masses too. A missing
+  row can hide a brittle phase, and a mass that has lost its last digits moves the limits.
 - Write numbers as `-0.09`, `1.5e-3` or `2/3`. They're taken exactly, so `0.333` isn't `1/3`.
 
 ## Running it
@@ -65,6 +67,9 @@ Give an alloy of up to four elements, in parts **by atoms, unless you add `--by-
       0% <= Ti <= 2/17 (~11.76%)
       Ti = 100% exactly
 
+**A free range doesn't say how near a brittle phase is to forming.** One whose energy is too high by just
+1e-17 counts as not forming, with no warning.
+
 Mixtures that tie exactly are all listed, in the order of your table, and any blend of them ties too.
 
 One element can be the balance, as in `Ni=42 Fe=bal Cr=5.3`. The other amounts are then percentages,
@@ -76,7 +81,11 @@ and 3 if the output couldn't be written.
 A table of 2,000 phases takes about 20 seconds with both options. Ties cost far more, since each is
 listed: if dozens of four-element phases all have the same energy, the report can take minutes and
 a gigabyte of memory or more. A thousand such phases can take half a minute for just a thousand ties.
-It makes little difference where the pure elements' rows are.
+
+On any table, a tie is searched as if the pure elements' rows came first, so their place makes no
+difference to the time. The order of the other rows still can. The known case is a large tie whose outermost
+phases are compounds, because the pure elements are missing or higher in energy. With two series of 50 phases,
+that took 25 times as long with those compounds last, so put them first.
 
 ## Working by weight
 `--by-weight` takes a CSV file of atomic masses, like [examples/masses.csv](examples/masses.csv). It has
@@ -136,8 +145,9 @@ ratio.
 
 ## How far to trust it
 The proofs cover the calculation, and assume that the arithmetic of Stet's `big` library is right. Reading
-your input and writing the report are only tested, with one exception: it's proved that each column that's
-read as an element has passed the check for a symbol's form. That check itself is only tested.
+your input and writing the report are only tested, with two exceptions. It's proved that each column that's
+read as an element has passed the check for a symbol's form, though that check itself is only tested. And a
+phase's name has a type that can't begin with `#`, which is checked as each row is read.
 
 Whatever is said below of an addition holds only while the other elements keep exactly their ratio. Its
 points and ranges begin at your starting share, and say nothing of lower ones.
@@ -198,6 +208,7 @@ They're tried by atoms and by weight. Larger tables and longer numbers have a fe
   report.
 - That the ratio's numbers are the smallest, that each is beside its own element, and when its line is given.
 - That no tie is listed twice, that no blend is listed, and that the order is the table's.
+- That the place of the pure elements doesn't slow a tie, by timing drawn tables of tied series.
 - That something changes at each point between the start and the end.
 - Turning the checked amounts into proportions by atoms and energies per atom, and all of the wording:
   the name beside each proportion, `<` or `<=`, and the digits of each number, including a limit or one
