@@ -4,6 +4,9 @@ import server/scenarios { CommandResult, run_command, start_command, write_file 
 import ./drawn { Question, element_names }
 import ./fraction { Fraction }
 import ./model_report { expected_report }
+import ./report_reader {
+  Section, alloy_in, amounts_in, number_in, phases_named, ratio_in, section_in, without_proportions,
+}
 import ./samples { phase_of }
 
 const plain_table = """
@@ -45,8 +48,8 @@ fn printed(text: Str, exit_code: u8 = 0) -> CommandResult {
   CommandResult { exit_code, stdout: "{text}\n" }
 }
 
-fn section(arguments: Str, at: Size) -> Text {
-  run_command(arguments).stdout.trim_end().split_text("\n\n").get(at) else "no such section"
+fn section(arguments: Str, wanted: Section) -> Text {
+  section_in(run_command(arguments).stdout, arguments, wanted)
 }
 
 fn refused(message: Str) -> CommandResult {
@@ -138,7 +141,7 @@ test "exits with 1 if no mixture makes the alloy" with scenarios {
 
 test "shows the mixture that makes a phase unstable or tied" with scenarios {
   with_tool(() => {
-    expect section("plain A=1 B=1 --stability", 2) == """
+    expect section("plain A=1 B=1 --stability", :verdicts) == """
       Each phase, at its own composition:
         A: stable
         B: stable
@@ -147,7 +150,7 @@ test "shows the mixture that makes a phase unstable or tied" with scenarios {
         AB2: unstable, 1/6 (~0.1667) per atom above
             B 1/3 (~33.33%) + AB [brittle] 2/3 (~66.67%)
       """
-    expect section("tied A=1 B=0 --stability", 2) == """
+    expect section("tied A=1 B=0 --stability", :verdicts) == """
       Each phase, at its own composition:
         A [brittle]: stable
         AB: stable, but ties exactly with
@@ -159,7 +162,7 @@ test "shows the mixture that makes a phase unstable or tied" with scenarios {
 
 test "names the phases that appear and vanish as an element is added" with scenarios {
   with_tool(() => {
-    expect section("plain A=1 --add B", 2) == """
+    expect section("plain A=1 --add B", :addition) == """
       Adding B, while the other elements keep their ratio:
         At B 0%: start, A3B appears
             A 100%
@@ -181,7 +184,7 @@ test "names the phases that appear and vanish as an element is added" with scena
 
 test "shows the ties along an addition" with scenarios {
   with_tool(() => {
-    expect section("tied A=1 --add B", 2) == """
+    expect section("tied A=1 --add B", :addition) == """
       Adding B, while the other elements keep their ratio:
         At B 0%: start, AB appears, B appears
             A [brittle] 100%
@@ -202,7 +205,7 @@ test "shows the ties along an addition" with scenarios {
 
 test "shows where an addition leaves the table's reach" with scenarios {
   with_tool(() => {
-    expect section("plain A=9 C=1 --add C", 2) == """
+    expect section("plain A=9 C=1 --add C", :addition) == """
       Adding C, while the other elements keep their ratio:
         At C 10%: start
             A 80% + AC 20%
@@ -231,7 +234,7 @@ test "a phase that runs out at a point and forms again vanishes and then appears
         AB2C6,-0.9,no,1,2,6
         """,
     )
-    expect section("ternary A=1 B=1 --add C", 2).lines()[4..9].map(line => line.trim()) == [
+    expect section("ternary A=1 B=1 --add C", :addition).lines()[4..9].map(line => line.trim()) == [
       "A [brittle] + B + ABC",
       "At C 1/3 (~33.33%): A [brittle] vanishes, B vanishes, A [brittle] appears, AB2C6 appears",
       "ABC 100%",
@@ -244,25 +247,25 @@ test "a phase that runs out at a point and forms again vanishes and then appears
 test "a phase that forms only at a point appears and then vanishes" with scenarios {
   with_tool(() => {
     write_file("lone", "phase,energy_per_atom,brittle,A,B\nX,0,no,7,3")
-    expect section("lone A=1 --add B", 2).lines()[5] == "  At B 30%: X appears, X vanishes"
+    expect section("lone A=1 --add B", :addition).lines()[5] == "  At B 30%: X appears, X vanishes"
   })
 }
 
 test "lists the ranges that are free of brittle phases" with scenarios {
   with_tool(() => {
-    expect section("plain A=1 --add B", 3) == """
+    expect section("plain A=1 --add B", :free_ranges) == """
       Free of brittle phases:
         0% <= B <= 25%
         B = 100% exactly
       """
-    expect section("tied A=1 B=9 --add A", 3) == """
+    expect section("tied A=1 B=9 --add A", :free_ranges) == """
       Free of brittle phases:
         nowhere
       Uncertain, since a brittle mixture ties with one that isn't:
         10% <= A <= 50%
       """
-    expect section("tied A=1 --add B", 3).ends_with("\n  50% <= B < 100%")
-    expect section("tied B=1 --add A", 3).ends_with("\n  0% < A <= 50%")
+    expect section("tied A=1 --add B", :free_ranges).ends_with("\n  50% <= B < 100%")
+    expect section("tied B=1 --add A", :free_ranges).ends_with("\n  0% < A <= 50%")
   })
 }
 
@@ -280,7 +283,7 @@ test "a brittle range too narrow for any sampling is left out of the free ones" 
         AB,-1.{zeros}{zeros}1,yes,1,1
         """,
     )
-    expect section("narrow A=1 --add B", 3) == """
+    expect section("narrow A=1 --add B", :free_ranges) == """
       Free of brittle phases:
         0% <= B <= 49.{nines[1..]}%
         50.{zeros[2..]}1% <= B <= 100%
@@ -296,7 +299,7 @@ test "lists each free range between several brittle phases" with scenarios {
     }
 
     write_file("bowl", rows)
-    expect section("bowl A=1 --add B", 3) == """
+    expect section("bowl A=1 --add B", :free_ranges) == """
       Free of brittle phases:
         0% <= B <= 10%
         B = 30% exactly
@@ -308,7 +311,7 @@ test "lists each free range between several brittle phases" with scenarios {
 
 test "the added element may be a fifth" with scenarios {
   with_tool(() => {
-    expect section("plain A=1 B=1 C=1 D=1 --add E", 2).starts_with("Adding E")
+    expect section("plain A=1 B=1 C=1 D=1 --add E", :addition).starts_with("Adding E")
   })
 }
 
@@ -544,7 +547,7 @@ test "bad masses are refused by their own file's name, even for a row that isn't
 
 test "a melt with no addition has just the elements' weights, even those at 0" with scenarios {
   with_tool(() => {
-    expect section("springs Ni=30 Cr=0 Fe=bal --melt 10/3 --by-weight masses", 2) == """
+    expect section("springs Ni=30 Cr=0 Fe=bal --melt 10/3 --by-weight masses", :melt) == """
       To weigh out, for a melt of 10/3 (~3.333):
         Ni 1, Cr 0, Fe 7/3 (~2.333)
       """
@@ -807,20 +810,22 @@ test "with no free range there are no limits, and the exit code is kept" with sc
 
 test "a limit isn't rounded up to 9.81% Ti, where the springs' alloy is brittle" with scenarios {
   with_tool(() => {
-    expect section("springs Fe=bal Ni=40 --add Ti --by-weight masses --decimals 2", 4) == """
+    expect section("springs Fe=bal Ni=40 --add Ti --by-weight masses --decimals 2", :limits) == """
       Free of brittle phases, to 2 decimals:
         Ti 0.00% to 9.80%
         Ti 100.00% only
         Only while Fe : Ni is 3 : 2 by weight.
       """
-    expect section("springs Fe=bal Ni=36.076 Ti=9.81 --by-weight masses", 1).contains("[brittle]")
-    expect not section("springs Fe=bal Ni=36.08 Ti=9.8 --by-weight masses", 1).contains("[brittle]")
+    expect section("springs Fe=bal Ni=36.076 Ti=9.81 --by-weight masses", :lowest)
+      .contains("[brittle]")
+    expect not section("springs Fe=bal Ni=36.08 Ti=9.8 --by-weight masses", :lowest)
+      .contains("[brittle]")
   })
 }
 
 test "the ratio is in the heading's order, without the added element or one at 0" with scenarios {
   with_tool(() => {
-    expect section("springs Ni=1/2 Ti=0.05 Cr=0 Fe=0.75 --add Ti --stability --decimals 1", 4)
+    expect section("springs Ni=1/2 Ti=0.05 Cr=0 Fe=0.75 --add Ti --stability --decimals 1", :limits)
       == """
         Free of brittle phases, to 1 decimal:
           Ti 3.8% to 11.7%
@@ -832,13 +837,13 @@ test "the ratio is in the heading's order, without the added element or one at 0
 
 test "the ratio is exact however long it is, and is given for any limit" with scenarios {
   with_tool(() => {
-    expect section("springs Fe=2 Cr=6e-30 --add Ti --decimals 0 --by-weight masses", 4) == """
+    expect section("springs Fe=2 Cr=6e-30 --add Ti --decimals 0 --by-weight masses", :limits) == """
       Free of brittle phases, to 0 decimals:
         Ti 0% only
         Ti 100% only
         Only while Fe : Cr is 1000000000000000000000000000000 : 3 by weight.
       """
-    expect section("springs Fe=1 Ti=1 Ni=1 --add Ti --decimals 0", 4) == """
+    expect section("springs Fe=1 Ti=1 Ni=1 --add Ti --decimals 0", :limits) == """
       Free of brittle phases, to 0 decimals:
         Ti 100% only
         Only while Fe : Ni is 1 : 1 by atoms.
@@ -850,10 +855,10 @@ test "there's no ratio of just one element, or with no limits" with scenarios {
   with_tool(() => {
     header = "phase,energy_per_atom,brittle,A,B,C\n"
     write_file("t.csv", header + "A,0,no,1,,\nB,0,no,,1,\nC,0,yes,,,1\nA3C,-0.1,no,3,,1\n")
-    expect section("t.csv A=2 B=0 --add C --decimals 0", 4)
+    expect section("t.csv A=2 B=0 --add C --decimals 0", :limits)
       == "Free of brittle phases, to 0 decimals:\n  C 0% to 25%"
     write_file("t.csv", header + "A,0,no,1,,\nB,0,yes,,1,\nC,0,yes,,,1\n")
-    expect section("t.csv A=2 B=1 --add C --decimals 0", 4)
+    expect section("t.csv A=2 B=1 --add C --decimals 0", :limits)
       == "Free of brittle phases, to 0 decimals:\n  nowhere"
   })
 }
@@ -861,7 +866,7 @@ test "there's no ratio of just one element, or with no limits" with scenarios {
 // Returns the lines of limits as B is added. Each row is a phase, energy, brittleness, A and B.
 fn limits_for(rows: Str, decimals: Int, alloy: Str = "A=1") -> List<Text> {
   write_file("t.csv", "phase,energy_per_atom,brittle,A,B\n{rows.replace(" ", "\n")}")
-  text = section("t.csv {alloy} --add B --decimals {decimals}", 4)
+  text = section("t.csv {alloy} --add B --decimals {decimals}", :limits)
   text.lines()[1..].map(line => "{line.trim()}")
 }
 
@@ -1182,16 +1187,6 @@ test "the drawn questions reach every kind of line, with both options" with scen
   }
 }
 
-// Returns the drawn phases that a part of a report names.
-fn phases_named(text: Str) -> Set<Text> {
-  var names = Set<Text>()
-  for word in text.words() {
-    if word.starts_with("P") { names.add(word) }
-  }
-
-  names
-}
-
 // Follows an addition as a reader would, by keeping a list of the phases that are there.
 fn expect_events_explain_phases(course: Str) {
   expect course.starts_with("Adding ")
@@ -1221,40 +1216,12 @@ test "the events lead to each point's phases, and on to the next range's" (seed:
   question = Question.drawn(seed).aimed_at_compound(seed)
   with_tool(() => {
     write_file("drawn", question.table_text(seed))
-    expect_events_explain_phases(section("drawn {question.arguments(seed)}", 2))
+    expect_events_explain_phases(section("drawn {question.arguments(seed)}", :addition))
   })
-}
-
-// Reads the number that the text starts with, such as "12.5%" or "1/3 (~33.33%)".
-fn number_in(text: Str) -> Fraction {
-  fraction.parse(text.cut(' ').0.replace("%", "e-2")) else panic("the text starts with a number")
-}
-
-// Reads a list such as "Fe 25%, Ni 75%".
-fn amounts_in(list: Str) -> Map<Text, Fraction> {
-  var amounts = Map<Text, Fraction>()
-  for item in list.trim().trim_suffix(".").split_text(", ") {
-    (name, some(number)) = item.cut(' ') else panic("an element has an amount")
-    amounts[name] = number_in(number)
-  }
-
-  amounts
 }
 
 fn as_arguments(amounts: Map<Text, Fraction>) -> Text {
   amounts.map((name, amount) => "{name}={amount.numerator}/{amount.denominator}").join(" ")
-}
-
-// Returns the words under a report's heading, with % in place of each proportion.
-fn without_proportions(printed_report: Str) -> List<Text> {
-  (_, some(body)) = printed_report.cut_text("\n\n") else panic("a report has several sections")
-  var words = List<Text>()
-  for word in body.words() {
-    if word.contains("%)") { _ = words.pop() }
-    words.push(if word.contains("%") { "%" } else { word })
-  }
-
-  words
 }
 
 test "with real masses, just the proportions differ from that alloy's by atoms" (seed: u64)
@@ -1285,13 +1252,13 @@ test "weighing out as I'm told makes my melt, and then reaches each point" (seed
   added = element_names[question.added else panic("the question has an addition")]
   with_tool(() => {
     write_file("drawn", question.table_text(seed))
-    text = run_command("drawn {question.arguments(seed)} --by-weight masses --melt 2.5").stdout
-    lines = text.split_text("\n\n").list()[4].lines()
+    arguments = "drawn {question.arguments(seed)} --by-weight masses --melt 2.5"
+    text = run_command(arguments).stdout
+    melt = section_in(text, arguments, :melt)
+    lines = melt.lines()
     weights = amounts_in(lines[1])
     expect total_of(weights) == Fraction.of_ints(5, 2)
-    for name, share in amounts_in(text.trim_prefix("Alloy: ").cut_text(" All ").0) {
-      expect weights.get(name) == share.mul(total_of(weights))
-    }
+    for name, share in alloy_in(text) { expect weights.get(name) == share.mul(total_of(weights)) }
 
     points =
       text.split_text("\n  At {added} ").list()[1..].map(point => number_in(point.cut(':').0))
@@ -1313,16 +1280,6 @@ fn delivered(start: Map<Text, Fraction>, added: Str, share: Fraction) -> Map<Tex
   dilution = fraction.one.sub(share).div(total_of(amounts))
   for _, edit amount in amounts { amount = amount.mul(dilution) }
   amounts[added] = share
-  amounts
-}
-
-// Reads the line that ends the limits, if they have one.
-fn ratio_in(limits: Str) -> Map<Text, Fraction>? {
-  line = try limits.cut_text("Only while ").1
-  (names, some(rest)) = line.cut_text(" is ") else panic("a ratio has numbers")
-  numbers = rest.split_text(" : ").map(number => number_in(number))
-  var amounts = Map<Text, Fraction>()
-  for at, name in names.split_text(" : ").list() { amounts[name] = numbers[at] }
   amounts
 }
 
@@ -1350,14 +1307,14 @@ test "the limits only add a section, and an alloy that's delivered at one isn't 
   with_tool(() => {
     write_file("drawn", question.table_text(seed))
     arguments = "drawn {question.arguments(seed)} --stability --by-weight masses --melt 2.5"
-    ended = run_command("{arguments} --decimals {decimals}")
-    limits = ended.stdout.split_text("\n\n").list()[4]
+    with_limits = "{arguments} --decimals {decimals}"
+    ended = run_command(with_limits)
+    limits = section_in(ended.stdout, with_limits, :limits)
     expect run_command(arguments)
       == CommandResult { ..ended, stdout: ended.stdout.replace("\n\n{limits}", "") }
 
     // The foundry sees just this section, unless there's only one other element.
-    start =
-      ratio_in(limits) else amounts_in(ended.stdout.trim_prefix("Alloy: ").cut_text(" All ").0)
+    start = ratio_in(limits) else alloy_in(ended.stdout)
     for limit in limits.words().filter(word => word.ends_with("%")) {
       expect_free(question, delivered(start, added, number_in(limit)))
     }
