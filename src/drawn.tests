@@ -2,7 +2,7 @@
 // user would. They come from a seed, since generated lists lean toward being short.
 import random { Rng }
 import ./mixture { Phase }
-import ./samples { phase_of }
+import ./samples { phase_of, pure_counts }
 
 pub const element_names: List<Text> = ["Fe", "Ni", "Cr", "Ti", "Mo", "Be"]
 
@@ -36,10 +36,14 @@ pub fn Question.drawn(seed: u64) -> Question {
   Question { element_count, phases, amounts, added }
 }
 
+fn Question.added_element(self) -> Size { @added else panic("the question has an addition") }
+
+pub fn Question.added_name(self) -> Text { element_names[@added_element()] }
+
 // Changes the alloy so that the addition passes exactly through a compound, if there's one to aim
 // at. Several phases run out together there, which an alloy drawn at random seldom shows.
 pub fn Question.aimed_at_compound(self, seed: u64) -> Question {
-  added = @added else panic("the question has an addition")
+  added = @added_element()
   var hosts = List<List<(Size, Int)>>()
   for phase in @phases {
     var host = List<(Size, Int)>()
@@ -104,7 +108,7 @@ fn draw_compositions(
   has_gaps = rng.chance(0.3)
   for element in usual_elements {
     if has_gaps and rng.chance(0.5) { continue }
-    compositions.push(List.filled_by(element_count, at => if at == element { 1 } else { 0 }))
+    compositions.push(pure_counts(element, element_count))
   }
 
   // The model tries every set of phases, so it can take more rows if there are fewer elements.

@@ -3,7 +3,7 @@ import ./drawn { Question }
 import ./fraction
 import ./mixture { shares }
 import ./model { lowest_sets, sets_of }
-import ./samples { Sample, atoms_of, binary, phase_of }
+import ./samples { Sample, atoms_of, binary, phase_of, pure_counts }
 
 fn settled_sets(phases: [Phase], counts: [Int]) -> Text {
   "{sets_of(settle(phases, atoms_of(counts)).mixtures())}"
@@ -109,7 +109,7 @@ test "a short list of ties is found quickly, in whatever order the rows are" (se
   are_last = rng.chance(0.5)
   for corner in 0..4 {
     place = if are_last { rows.size } else { rng.between(place + 1, rows.size) }
-    rows.insert(place, List.filled_by(4, at => if at == corner { 1 } else { 0 }))
+    rows.insert(place, pure_counts(corner, 4))
     corners.push(place)
   }
 

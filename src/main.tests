@@ -7,7 +7,7 @@ import ./model_report { expected_report }
 import ./report_reader {
   Section, alloy_in, amounts_in, number_in, phases_named, ratio_in, section_in, without_proportions,
 }
-import ./samples { phase_of }
+import ./samples { phase_of, pure_counts }
 
 const plain_table = """
   phase,energy_per_atom,brittle,A,B,C,D,E
@@ -42,6 +42,15 @@ fn with_tool(scene: fn()) {
     ],
     scene,
   )
+}
+
+// Writes the question's files, and gives the scene the arguments that ask it.
+fn with_question(question: Question, spelling: u64, scene: fn(Str)) {
+  with_tool(() => {
+    write_file("drawn", question.table_text(spelling))
+    if question.masses_text(spelling) is some(text) { write_file("drawn_masses", text) }
+    scene("drawn {question.arguments(spelling)}")
+  })
 }
 
 fn printed(text: Str, exit_code: u8 = 0) -> CommandResult {
@@ -111,7 +120,7 @@ test "two tied series are listed in the table's order, with the pure elements la
   var phases = List.filled_by(11, i => phase_of("P{i}", [30 - 2 * i, 20 - 2 * i, 20 - i, 10], 0))
   phases += List.filled_by(11, i => phase_of("Q{i}", [10 - i, 10, 3 * i, 20 + i], 0))
   for element, name in element_names[..4] {
-    phases.push(phase_of(name, List.filled_by(4, at => if at == element { 1 } else { 0 }), 0))
+    phases.push(phase_of(name, pure_counts(element, 4), 0))
   }
 
   question = Question {
@@ -1123,11 +1132,8 @@ test "a reader that goes away ends the tool with 141" with scenarios {
 fn expect_model_report(question: Question, spelling: u64, with_stability: Bool) {
   expected = expected_report(question, with_stability)
   option = if with_stability { " --stability" } else { "" }
-  with_tool(() => {
-    write_file("drawn", question.table_text(spelling))
-    if question.masses_text(spelling) is some(text) { write_file("drawn_masses", text) }
-    expect run_command("drawn {question.arguments(spelling)}{option}")
-      == printed(expected.text, expected.exit_code)
+  with_question(question, spelling, asked => {
+    expect run_command("{asked}{option}") == printed(expected.text, expected.exit_code)
   })
 }
 
@@ -1214,9 +1220,8 @@ test "the events lead to each point's phases, and on to the next range's" (seed:
     with scenarios {
   set_time_limit(120s)
   question = Question.drawn(seed).aimed_at_compound(seed)
-  with_tool(() => {
-    write_file("drawn", question.table_text(seed))
-    expect_events_explain_phases(section("drawn {question.arguments(seed)}", :addition))
+  with_question(question, seed, asked => {
+    expect_events_explain_phases(section(asked, :addition))
   })
 }
 
@@ -1228,12 +1233,10 @@ test "with real masses, just the proportions differ from that alloy's by atoms" 
     with scenarios {
   set_time_limit(120s)
   question = Question.drawn(seed)
-  added = element_names[question.added else panic("the question has an addition")]
-  with_tool(() => {
-    write_file("drawn", question.table_text(seed))
-    by_weight = run_command("drawn {question.arguments(seed)} --stability --by-weight masses")
+  with_question(question, seed, asked => {
+    by_weight = run_command("{asked} --stability --by-weight masses")
     atoms = amounts_in(by_weight.stdout.lines()[1].trim_prefix("By atoms: "))
-    by_atoms = run_command("drawn {as_arguments(atoms)} --add {added} --stability")
+    by_atoms = run_command("drawn {as_arguments(atoms)} --add {question.added_name()} --stability")
     expect by_weight.exit_code == by_atoms.exit_code
     expect without_proportions(by_weight.stdout) == without_proportions(by_atoms.stdout)
   })
@@ -1249,10 +1252,8 @@ test "weighing out as I'm told makes my melt, and then reaches each point" (seed
     with scenarios {
   set_time_limit(120s)
   question = Question.drawn(seed)
-  added = element_names[question.added else panic("the question has an addition")]
-  with_tool(() => {
-    write_file("drawn", question.table_text(seed))
-    arguments = "drawn {question.arguments(seed)} --by-weight masses --melt 2.5"
+  with_question(question, seed, asked => {
+    arguments = "{asked} --by-weight masses --melt 2.5"
     text = run_command(arguments).stdout
     melt = section_in(text, arguments, :melt)
     lines = melt.lines()
@@ -1260,6 +1261,7 @@ test "weighing out as I'm told makes my melt, and then reaches each point" (seed
     expect total_of(weights) == Fraction.of_ints(5, 2)
     for name, share in alloy_in(text) { expect weights.get(name) == share.mul(total_of(weights)) }
 
+    added = question.added_name()
     points =
       text.split_text("\n  At {added} ").list()[1..].map(point => number_in(point.cut(':').0))
     reached = lines[2..].map(line => {
@@ -1303,10 +1305,8 @@ test "the limits only add a section, and an alloy that's delivered at one isn't 
 ) with scenarios {
   set_time_limit(120s)
   question = Question.drawn(seed)
-  added = element_names[question.added else panic("the question has an addition")]
-  with_tool(() => {
-    write_file("drawn", question.table_text(seed))
-    arguments = "drawn {question.arguments(seed)} --stability --by-weight masses --melt 2.5"
+  with_question(question, seed, asked => {
+    arguments = "{asked} --stability --by-weight masses --melt 2.5"
     with_limits = "{arguments} --decimals {decimals}"
     ended = run_command(with_limits)
     limits = section_in(ended.stdout, with_limits, :limits)
@@ -1316,7 +1316,7 @@ test "the limits only add a section, and an alloy that's delivered at one isn't 
     // The foundry sees just this section, unless there's only one other element.
     start = ratio_in(limits) else alloy_in(ended.stdout)
     for limit in limits.words().filter(word => word.ends_with("%")) {
-      expect_free(question, delivered(start, added, number_in(limit)))
+      expect_free(question, delivered(start, question.added_name(), number_in(limit)))
     }
   })
 }

@@ -4,6 +4,11 @@ import ./mixture { Atoms, Mixture, Part, Phase }
 
 pub fn atoms_of(counts: [Int]) -> Atoms { counts.map(count => Integer.from_int(count)) }
 
+// The counts of a pure element: one atom of it, and none of the others.
+pub fn pure_counts(element: Int, element_count: Size) -> List<Int> {
+  List.filled_by(element_count, at => if at == element { 1 } else { 0 })
+}
+
 // `energy` is that of all the atoms together.
 pub fn phase_of(name: Str, counts: [Int], energy: Int, is_brittle: Bool = false) -> Phase {
   Phase { name, atoms: atoms_of(counts), energy: Integer.from_int(energy), is_brittle }
@@ -52,8 +57,7 @@ pub fn Sample.phases(self) -> List<Phase> {
 
   if @has_pure_elements {
     for element in 0..@element_count {
-      counts = List.filled_by(@element_count, at => if at == element { 1 } else { 0 })
-      phases.push(phase_of("E{element}", counts, 0))
+      phases.push(phase_of("E{element}", pure_counts(element, @element_count), 0))
     }
   }
 
