@@ -54,17 +54,3 @@ awk 'BEGIN {
 "$PROGRAM" level.csv A=1 B=1 > out
 expect_count 2500 ' + '
 expect_count 1 '^  P50 100%$'
-
-# Every one of these ties needs pure A. They take about a second, wherever its row is.
-for place in 0 80 160; do
-  awk -v place=$place 'BEGIN {
-    print "phase,energy_per_atom,brittle,A,B,C,D"
-    for (p = 0; p <= 160; p++) {
-      if (p == place) print "A,0,no,1,,,\nB,0,no,,1,,\nC,0,no,,,1,\nD,0,no,,,,1"
-      if (p < 160) print "P" p ",0,no,1," 1 + int(p / 64) "," 1 + int(p / 8) % 8 "," 1 + p % 8
-    }
-  }' > corner.csv
-  (ulimit -t 10; "$PROGRAM" corner.csv A=97 B=1 C=1 D=1 > out) ||
-    { echo "failed or took 10 s of CPU time, with the pure elements after $place rows"; exit 1; }
-  expect_count 38073 ' + '
-done

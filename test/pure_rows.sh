@@ -2,19 +2,39 @@
 # Checks that the place of the pure elements' rows doesn't slow a tie.
 set -eu
 
+# Puts the pure elements after so many of a file's rows, and settles an alloy into the file out.
+settle_quickly() {
+  rows=$1 before=$2
+  shift 2
+  {
+    echo phase,energy_per_atom,brittle,A,B,C,D
+    awk "NR <= $before" "$rows"
+    printf '%s\n' A,0,no,1,,, B,0,no,,1,, C,0,no,,,1, D,0,no,,,,1
+    awk "NR > $before" "$rows"
+  } > table.csv
+  (ulimit -t 10; "$PROGRAM" table.csv "$@" > out) || {
+    echo "$rows: failed or took 10 s of CPU time, with the pure elements after $before rows"
+    exit 1
+  }
+}
+
+# Every one of these ties needs pure A. They take about a second.
+awk 'BEGIN {
+  for (p = 0; p < 160; p++)
+    print "P" p ",0,no,1," 1 + int(p / 64) "," 1 + int(p / 8) % 8 "," 1 + p % 8
+}' > corner
+for place in 0 80 160; do
+  settle_quickly corner $place A=97 B=1 C=1 D=1
+  [ "$(grep -c ' + ' out)" = 38073 ] || { echo "expected 38073 ties"; exit 1; }
+done
+
 # Two even series, with the alloy in the middle of the second. This takes under a second.
+awk 'BEGIN {
+  for (i = 0; i <= 100; i++) print "P" i ",0,no," 300 - 2 * i "," 200 - 2 * i "," 200 - i ",100"
+  for (i = 0; i <= 100; i++) print "Q" i ",0,no," 100 - i ",100," 3 * i "," 200 + i
+}' > series
 for place in 0 101 202; do
-  awk -v place=$place 'BEGIN {
-    print "phase,energy_per_atom,brittle,A,B,C,D"
-    for (p = 0; p <= 202; p++) {
-      i = p % 101
-      if (p == place) print "A,0,no,1,,,\nB,0,no,,1,,\nC,0,no,,,1,\nD,0,no,,,,1"
-      if (p < 101) print "P" i ",0,no," 300 - 2 * i "," 200 - 2 * i "," 200 - i ",100"
-      else if (p < 202) print "Q" i ",0,no," 100 - i ",100," 3 * i "," 200 + i
-    }
-  }' > series.csv
-  (ulimit -t 10; "$PROGRAM" series.csv A=1 B=2 C=3 D=5 > out) ||
-    { echo "failed or took 10 s of CPU time, with the pure elements after $place rows"; exit 1; }
+  settle_quickly series $place A=1 B=2 C=3 D=5
   grep -q '^7753 mixtures tie exactly' out || { echo "expected 7753 ties"; exit 1; }
 done
 
