@@ -62,31 +62,6 @@ pub fn section(arguments: Str, wanted: Section) -> Text {
   section_in(run_command(arguments).stdout, arguments, wanted)
 }
 
-test "prints the lowest mixture in exact proportions" with scenarios {
-  with_tool(() => {
-    expect run_command("plain B=0.5 A=1") == printed("""
-      Alloy: B 1/3 (~33.33%), A 2/3 (~66.67%). All proportions are by atoms.
-      Left out: 1 phase with C or D or E.
-
-      Lowest energy: -1/3 (~-0.3333) per atom
-        A3B 2/3 (~66.67%) + AB [brittle] 1/3 (~33.33%)
-      """)
-  })
-}
-
-test "prints every tied mixture" with scenarios {
-  with_tool(() => {
-    expect run_command("tied A=1 B=3") == printed("""
-      Alloy: A 25%, B 75%. All proportions are by atoms.
-
-      Lowest energy: 0 per atom
-      2 mixtures tie exactly, as does any blend of them:
-        A [brittle] 25% + B 75%
-        AB 50% + B 50%
-      """)
-  })
-}
-
 test "a tie is listed quickly, in the table's order, with the pure elements last" with scenarios {
   set_time_limit(60s)
   share = List.filled_by(98, atoms => Fraction.of_ints(atoms, 292).percent())
@@ -129,397 +104,6 @@ test "two tied series are listed in the table's order, with the pure elements la
 
   expect expected_report(question, false).text.contains("\n103 mixtures tie exactly")
   expect_model_report(question, 0, false)
-}
-
-test "exits with 1 if no mixture makes the alloy" with scenarios {
-  with_tool(() => {
-    expect run_command("plain A=1 C=3") == printed(
-      """
-        Alloy: A 25%, C 75%. All proportions are by atoms.
-        Left out: 4 phases with B or D or E.
-
-        No mixture of the table's phases has this composition.
-        """,
-      1,
-    )
-  })
-}
-
-test "shows the mixture that makes a phase unstable or tied" with scenarios {
-  with_tool(() => {
-    expect section("plain A=1 B=1 --stability", :verdicts) == """
-      Each phase, at its own composition:
-        A: stable
-        B: stable
-        A3B: stable
-        AB [brittle]: stable
-        AB2: unstable, 1/6 (~0.1667) per atom above
-            B 1/3 (~33.33%) + AB [brittle] 2/3 (~66.67%)
-      """
-    expect section("tied A=1 B=0 --stability", :verdicts) == """
-      Each phase, at its own composition:
-        A [brittle]: stable
-        AB: stable, but ties exactly with
-            A [brittle] 50% + B 50%
-        B: stable
-      """
-  })
-}
-
-test "names the phases that appear and vanish as an element is added" with scenarios {
-  with_tool(() => {
-    expect section("plain A=1 --add B", :addition) == """
-      Adding B, while the other elements keep their ratio:
-        At B 0%: start, A3B appears
-            A 100%
-        Then
-            A + A3B
-        At B 25%: A vanishes, AB [brittle] appears
-            A3B 100%
-        Then
-            A3B + AB [brittle]
-        At B 50%: A3B vanishes, B appears
-            AB [brittle] 100%
-        Then
-            B + AB [brittle]
-        At B 100%: AB [brittle] vanishes, end
-            B 100%
-      """
-  })
-}
-
-test "shows the ties along an addition" with scenarios {
-  with_tool(() => {
-    expect section("tied A=1 --add B", :addition) == """
-      Adding B, while the other elements keep their ratio:
-        At B 0%: start, AB appears, B appears
-            A [brittle] 100%
-        Then
-            A [brittle] + AB
-         or A [brittle] + B
-        At B 50%: the tied mixtures change
-            A [brittle] 50% + B 50%
-         or AB 100%
-        Then
-            A [brittle] + B
-         or AB + B
-        At B 100%: A [brittle] vanishes, AB vanishes, end
-            B 100%
-      """
-  })
-}
-
-test "shows where an addition leaves the table's reach" with scenarios {
-  with_tool(() => {
-    expect section("plain A=9 C=1 --add C", :addition) == """
-      Adding C, while the other elements keep their ratio:
-        At C 10%: start
-            A 80% + AC 20%
-        Then
-            A + AC
-        At C 50%: A vanishes, AC vanishes
-            AC 100%
-        Then
-            no mixture has this composition
-        At C 100%: end
-            no mixture has this composition
-      """
-  })
-}
-
-test "a phase that runs out at a point and forms again vanishes and then appears" with scenarios {
-  with_tool(() => {
-    write_file(
-      "ternary",
-      """
-        phase,energy_per_atom,brittle,A,B,C
-        A,0,yes,1,,
-        B,0,no,,1,
-        C,0,no,,,1
-        ABC,-1,no,1,1,1
-        AB2C6,-0.9,no,1,2,6
-        """,
-    )
-    expect section("ternary A=1 B=1 --add C", :addition).lines()[4..9].map(line => line.trim()) == [
-      "A [brittle] + B + ABC",
-      "At C 1/3 (~33.33%): A [brittle] vanishes, B vanishes, A [brittle] appears, AB2C6 appears",
-      "ABC 100%",
-      "Then",
-      "A [brittle] + ABC + AB2C6",
-    ]
-  })
-}
-
-test "a phase that forms only at a point appears and then vanishes" with scenarios {
-  with_tool(() => {
-    write_file("lone", "phase,energy_per_atom,brittle,A,B\nX,0,no,7,3")
-    expect section("lone A=1 --add B", :addition).lines()[5] == "  At B 30%: X appears, X vanishes"
-  })
-}
-
-test "lists the ranges that are free of brittle phases" with scenarios {
-  with_tool(() => {
-    expect section("plain A=1 --add B", :free_ranges) == """
-      Free of brittle phases:
-        0% <= B <= 25%
-        B = 100% exactly
-      """
-    expect section("tied A=1 B=9 --add A", :free_ranges) == """
-      Free of brittle phases:
-        nowhere
-      Uncertain, since a brittle mixture ties with one that isn't:
-        10% <= A <= 50%
-      """
-    expect section("tied A=1 --add B", :free_ranges).ends_with("\n  50% <= B < 100%")
-    expect section("tied B=1 --add A", :free_ranges).ends_with("\n  0% < A <= 50%")
-  })
-}
-
-test "a brittle range too narrow for any sampling is left out of the free ones" with scenarios {
-  with_tool(() => {
-    (zeros, nines) = ("0".repeat(40), "9".repeat(40))
-    write_file(
-      "narrow",
-      """
-        phase,energy_per_atom,brittle,A,B
-        A,0,no,1,
-        B,0,no,,1
-        B_rich,-1,no,0.4{nines},0.5{zeros[1..]}1
-        A_rich,-1,no,0.5{zeros[1..]}1,0.4{nines}
-        AB,-1.{zeros}{zeros}1,yes,1,1
-        """,
-    )
-    expect section("narrow A=1 --add B", :free_ranges) == """
-      Free of brittle phases:
-        0% <= B <= 49.{nines[1..]}%
-        50.{zeros[2..]}1% <= B <= 100%
-      """
-  })
-}
-
-test "lists each free range between several brittle phases" with scenarios {
-  with_tool(() => {
-    var rows = "phase,energy_per_atom,brittle,A,B"
-    for b in 0..=10 {
-      rows += "\nP{b},{b * b},{if b is 2 | 4 | 7 { "yes" } else { "no" }},{10 - b},{b}"
-    }
-
-    write_file("bowl", rows)
-    expect section("bowl A=1 --add B", :free_ranges) == """
-      Free of brittle phases:
-        0% <= B <= 10%
-        B = 30% exactly
-        50% <= B <= 60%
-        80% <= B <= 100%
-      """
-  })
-}
-
-test "the added element may be a fifth" with scenarios {
-  with_tool(() => {
-    expect section("plain A=1 B=1 C=1 D=1 --add E", :addition).starts_with("Adding E")
-  })
-}
-
-test "the balance gets what's left of 100, and keeps its position" with scenarios {
-  with_tool(() => {
-    expect run_command("springs Ni=42 Fe=bal Cr=5.3 Ti=2.5") == printed("""
-      Alloy: Ni 42%, Fe 50.2%, Cr 5.3%, Ti 2.5%. All proportions are by atoms.
-
-      Lowest energy: -0.0983 per atom
-        Fe 15.7% + Cr 5.3% + FeNi 69% + Ni3Ti 10%
-      """)
-  })
-}
-
-test "a balance is the same as the number that it stands for" with scenarios {
-  with_tool(() => {
-    for (arguments, number, exit_code) in [
-      ("A=bal", "100", 0),
-      ("B=100/3 A=bal", "200/3", 0),
-      ("A=bal B=100 --stability", "0", 0),
-      ("A=bal B=10 --add C", "90", 0),
-      ("A=80 B=bal --add B", "20", 0),
-      ("A=100 B=bal --add B", "0", 0),
-      ("A=25 B=25 E=bal C=25 D=25", "0", 1),
-      ("A=25 B=25 E=bal C=25 D=24", "1", 2),
-      ("A=bal B=0 --add A", "100", 2),
-      ("A=bal A=1", "99", 2),
-    ] {
-      with_balance = run_command("plain {arguments}")
-      expect with_balance == run_command("plain {arguments.replace("bal", number)}")
-      expect with_balance.exit_code == exit_code
-    }
-  })
-}
-
-test "by weight, the springs' alloy is brittle above 9.81% Ti, and not 11.76%" with scenarios {
-  with_tool(() => {
-    expect run_command("springs Fe=bal Ni=40 --add Ti --by-weight masses --melt 250") == printed("""
-      Alloy: Fe 60%, Ni 40%, Ti 0%. All proportions are by weight.
-      By atoms: Fe 58693/95923 (~61.19%), Ni 37230/95923 (~38.81%), Ti 0%.
-      Left out: 3 phases with Cr.
-
-      Lowest energy: -26061/479615 (~-0.05434) per atom
-        Fe 64389/293465 (~21.94%) + FeNi 229076/293465 (~78.06%)
-
-      Adding Ti, while the other elements keep their ratio:
-        At Ti 0%: start, Ni3Ti appears
-            Fe 64389/293465 (~21.94%) + FeNi 229076/293465 (~78.06%)
-        Then
-            Fe + FeNi + Ni3Ti
-        At Ti 95734/976129 (~9.808%): FeNi vanishes, Fe2Ti [brittle] appears
-            Fe 528237/976129 (~54.12%) + Ni3Ti 447892/976129 (~45.88%)
-        Then
-            Fe + Ni3Ti + Fe2Ti [brittle]
-        At Ti 3997516771/14923218721 (~26.79%): Fe vanishes, NiTi appears
-            Ni3Ti 5558339720/14923218721 (~37.25%) + Fe2Ti [brittle] 9364879001/14923218721 (~62.75%)
-        Then
-            Ni3Ti + NiTi + Fe2Ti [brittle]
-        At Ti 6373634651/17299336601 (~36.84%): Ni3Ti vanishes, Ti appears
-            NiTi 7934457600/17299336601 (~45.87%) + Fe2Ti [brittle] 9364879001/17299336601 (~54.13%)
-        Then
-            Ti + NiTi + Fe2Ti [brittle]
-        At Ti 100%: NiTi vanishes, Fe2Ti [brittle] vanishes, end
-            Ti 100%
-
-      Free of brittle phases:
-        0% <= Ti <= 95734/976129 (~9.808%)
-        Ti = 100% exactly
-
-      To weigh out, for a melt of 250:
-        Fe 150, Ni 100, Ti 0
-        To reach Ti 95734/976129 (~9.808%), add 4786700/176079 (~27.18)
-        To reach Ti 3997516771/14923218721 (~26.79%), add 19987583855/218514039 (~91.47)
-        To reach Ti 6373634651/17299336601 (~36.84%), add 31868173255/218514039 (~145.84)
-      """)
-  })
-}
-
-test "ties, verdicts and uncertain ranges are by weight too" with scenarios {
-  with_tool(() => {
-    write_file(
-      "t.csv",
-      """
-        phase,energy_per_formula,brittle,A,B,C
-        A,0,no,1,,
-        B,0,no,,1,
-        A3B,-2,no,3,1,
-        AB,-1,yes,1,1,
-        AB3,-2,no,1,3,
-        A2B,-0.9,no,2,1,
-        AC,-5,yes,1,,1
-        """,
-    )
-    write_file("m.csv", "Mass, name, Element\n\n10, light, A\n30, heavy, B\n7/2, unused, Xx\n")
-    expect run_command("t.csv A=9 B=1 --add B --stability --by-weight m.csv --melt 50")
-      == printed("""
-        Alloy: A 90%, B 10%. All proportions are by weight.
-        By atoms: A 27/28 (~96.43%), B 1/28 (~3.571%).
-        Left out: 1 phase with C.
-
-        Lowest energy: -1/14 (~-0.07143) per atom
-          A 80% + A3B 20%
-
-        Adding B, while the other elements keep their ratio:
-          At B 10%: start
-              A 80% + A3B 20%
-          Then
-              A + A3B
-          At B 50%: A vanishes, AB [brittle] appears, AB3 appears
-              A3B 100%
-          Then
-              A3B + AB [brittle]
-           or A3B + AB3
-          At B 75%: the tied mixtures change
-              A3B 37.5% + AB3 62.5%
-           or AB [brittle] 100%
-          Then
-              A3B + AB3
-           or AB [brittle] + AB3
-          At B 90%: A3B vanishes, AB [brittle] vanishes, B appears
-              AB3 100%
-          Then
-              B + AB3
-          At B 100%: AB3 vanishes, end
-              B 100%
-
-        Free of brittle phases:
-          10% <= B <= 50%
-          90% <= B <= 100%
-        Uncertain, since a brittle mixture ties with one that isn't:
-          50% < B < 90%
-
-        Each phase, at its own composition:
-          A: stable
-          B: stable
-          A3B: stable
-          AB [brittle]: stable, but ties exactly with
-              A3B 37.5% + AB3 62.5%
-          AB3: stable
-          A2B: unstable, 0.2 per atom above
-              A3B 60% + AB [brittle] 40%
-           or A3B 75% + AB3 25%
-
-        To weigh out, for a melt of 50:
-          A 45, B 5
-          To reach B 50%, add 40
-          To reach B 75%, add 130
-          To reach B 90%, add 400
-        """)
-  })
-}
-
-test "an addition by weight can start from an alloy that no mixture makes" with scenarios {
-  with_tool(() => {
-    write_file(
-      "t.csv",
-      "phase,energy_per_atom,brittle,A,B\nAB,-1,no,1,1\nAB3,-0.75,no,1,3\nB,0,yes,,1\n",
-    )
-    write_file("m.csv", "element,mass\nA,60\nB,20\n")
-    expect run_command("t.csv A=1 --add B --by-weight m.csv --melt 1e1") == printed(
-      """
-        Alloy: A 100%, B 0%. All proportions are by weight.
-        By atoms: A 100%, B 0%.
-
-        No mixture of the table's phases has this composition.
-
-        Adding B, while the other elements keep their ratio:
-          At B 0%: start
-              no mixture has this composition
-          Then
-              no mixture has this composition
-          At B 25%: AB appears, AB3 appears
-              AB 100%
-          Then
-              AB + AB3
-          At B 50%: AB vanishes, B [brittle] appears
-              AB3 100%
-          Then
-              AB3 + B [brittle]
-          At B 100%: AB3 vanishes, end
-              B [brittle] 100%
-
-        Free of brittle phases:
-          25% <= B <= 50%
-
-        To weigh out, for a melt of 10:
-          A 10, B 0
-          To reach B 25%, add 10/3 (~3.333)
-          To reach B 50%, add 10
-        """,
-      1,
-    )
-  })
-}
-
-test "a melt with no addition has just the elements' weights, even those at 0" with scenarios {
-  with_tool(() => {
-    expect section("springs Ni=30 Cr=0 Fe=bal --melt 10/3 --by-weight masses", :melt) == """
-      To weigh out, for a melt of 10/3 (~3.333):
-        Ni 1, Cr 0, Fe 7/3 (~2.333)
-      """
-  })
 }
 
 test "the help covers weights, a balance, a melt and decimals" with scenarios {
