@@ -27,6 +27,41 @@ test "prints every tied mixture" with scenarios {
   })
 }
 
+test "a tie lists no blend, and no level phase that can't be in it" with scenarios {
+  with_tool(() => {
+    write_file(
+      "t.csv",
+      """
+        phase,energy_per_formula,brittle,A,B,C
+        A2B,0,no,2,1,
+        ABC2,0,no,1,1,2
+        AC,0,yes,1,,1
+        C,0,no,,,1
+        A2BC,0,no,2,1,1
+        A3B2C,0,no,3,2,1
+        AB,0,no,1,1,
+        B,1,no,,1,
+        A2C,0,no,2,,1
+        ABC,0,yes,1,1,1
+        A2B2C,0,no,2,2,1
+        BC,1,no,,1,1
+        A,0,no,1,,
+        """,
+    )
+    expect run_command("t.csv A=1 B=1 C=1") == printed("""
+      Alloy: A 1/3 (~33.33%), B 1/3 (~33.33%), C 1/3 (~33.33%). All proportions are by atoms.
+
+      Lowest energy: 0 per atom
+      5 mixtures tie exactly, as does any blend of them:
+        ABC2 2/3 (~66.67%) + AB 1/3 (~33.33%)
+        ABC2 4/9 (~44.44%) + A2B2C 5/9 (~55.56%)
+        C 1/3 (~33.33%) + AB 2/3 (~66.67%)
+        C 1/6 (~16.67%) + A2B2C 5/6 (~83.33%)
+        ABC [brittle] 100%
+      """)
+  })
+}
+
 test "exits with 1 if no mixture makes the alloy" with scenarios {
   with_tool(() => {
     expect run_command("plain A=1 C=3") == printed(
@@ -126,7 +161,7 @@ test "shows where an addition leaves the table's reach" with scenarios {
 test "a phase that runs out at a point and forms again vanishes and then appears" with scenarios {
   with_tool(() => {
     write_file(
-      "ternary",
+      "t.csv",
       """
         phase,energy_per_atom,brittle,A,B,C
         A,0,yes,1,,
@@ -136,13 +171,32 @@ test "a phase that runs out at a point and forms again vanishes and then appears
         AB2C6,-0.9,no,1,2,6
         """,
     )
-    expect section("ternary A=1 B=1 --add C", :addition).lines()[4..9].map(line => line.trim()) == [
-      "A [brittle] + B + ABC",
-      "At C 1/3 (~33.33%): A [brittle] vanishes, B vanishes, A [brittle] appears, AB2C6 appears",
-      "ABC 100%",
-      "Then",
-      "A [brittle] + ABC + AB2C6",
-    ]
+    expect run_command("t.csv A=1 B=1 --add C") == printed("""
+      Alloy: A 50%, B 50%, C 0%. All proportions are by atoms.
+
+      Lowest energy: 0 per atom
+        A [brittle] 50% + B 50%
+
+      Adding C, while the other elements keep their ratio:
+        At C 0%: start, ABC appears
+            A [brittle] 50% + B 50%
+        Then
+            A [brittle] + B + ABC
+        At C 1/3 (~33.33%): A [brittle] vanishes, B vanishes, A [brittle] appears, AB2C6 appears
+            ABC 100%
+        Then
+            A [brittle] + ABC + AB2C6
+        At C 60%: ABC vanishes, C appears
+            A [brittle] 10% + AB2C6 90%
+        Then
+            A [brittle] + C + AB2C6
+        At C 100%: A [brittle] vanishes, AB2C6 vanishes, end
+            C 100%
+
+      Free of brittle phases:
+        C = 1/3 (~33.33%) exactly
+        C = 100% exactly
+      """)
   })
 }
 

@@ -170,3 +170,54 @@ test "a melt with no addition has just the elements' weights, even those at 0" w
       """
   })
 }
+
+test "a fifth element has its limits and its weight to add" with scenarios {
+  with_tool(() => {
+    write_file(
+      "t.csv",
+      """
+        phase,energy_per_atom,brittle,A,B,C,D,E
+        A,0,no,1,,,,
+        B,0,no,,1,,,
+        C,0,no,,,1,,
+        D,0,no,,,,1,
+        E,0,yes,,,,,1
+        AE,-1,no,1,,,,1
+        """,
+    )
+    write_file("m.csv", "element,mass\nA,1\nB,2\nC,3\nD,4\nE,2\n")
+    expect run_command(
+      "t.csv A=10 B=20 C=bal D=40 --add E --by-weight m.csv --melt 20 --decimals 1"
+    )
+      == printed("""
+        Alloy: A 10%, B 20%, C 30%, D 40%, E 0%. All proportions are by weight.
+        By atoms: A 25%, B 25%, C 25%, D 25%, E 0%.
+
+        Lowest energy: 0 per atom
+          A 10% + B 20% + C 30% + D 40%
+
+        Adding E, while the other elements keep their ratio:
+          At E 0%: start, AE appears
+              A 10% + B 20% + C 30% + D 40%
+          Then
+              A + B + C + D + AE
+          At E 1/6 (~16.67%): A vanishes, E [brittle] appears
+              B 1/6 (~16.67%) + C 25% + D 1/3 (~33.33%) + AE 25%
+          Then
+              B + C + D + E [brittle] + AE
+          At E 100%: B vanishes, C vanishes, D vanishes, AE vanishes, end
+              E [brittle] 100%
+
+        Free of brittle phases:
+          0% <= E <= 1/6 (~16.67%)
+
+        Free of brittle phases, to 1 decimal:
+          E 0.0% to 16.6%
+          Only while A : B : C : D is 1 : 2 : 3 : 4 by weight.
+
+        To weigh out, for a melt of 20:
+          A 2, B 4, C 6, D 8, E 0
+          To reach E 1/6 (~16.67%), add 4
+        """)
+  })
+}

@@ -357,3 +357,112 @@ test "a limit isn't rounded across a narrow brittle range to a share that's free
     expect limits_for(rows, 0, "A=bal B=50.4") == ["B 51% to 100%"]
   })
 }
+
+test "the one share that can be made has no limits if no decimal is exact" with scenarios {
+  with_tool(() => {
+    write_file("t.csv", "phase,energy_per_formula,brittle,A,B\nA2B,-3,no,2,1\n")
+    expect run_command("t.csv A=1 --add B --decimals 6") == printed(
+      """
+        Alloy: A 100%, B 0%. All proportions are by atoms.
+
+        No mixture of the table's phases has this composition.
+
+        Adding B, while the other elements keep their ratio:
+          At B 0%: start
+              no mixture has this composition
+          Then
+              no mixture has this composition
+          At B 1/3 (~33.33%): A2B appears, A2B vanishes
+              A2B 100%
+          Then
+              no mixture has this composition
+          At B 100%: end
+              no mixture has this composition
+
+        Free of brittle phases:
+          B = 1/3 (~33.33%) exactly
+
+        Free of brittle phases, to 6 decimals:
+          nowhere
+        """,
+      1,
+    )
+  })
+}
+
+test "a limit below the start doesn't move the start of the addition" with scenarios {
+  with_tool(() => {
+    write_file("t.csv", "phase,energy_per_atom,brittle,A,B\nA,0,yes,1,\nA2B,-1,no,2,1\nB,0,no,,1\n")
+    write_file("m.csv", "element,mass\nA,1\nB,3\n")
+    expect run_command("t.csv A=bal B=60.4 --add B --by-weight m.csv --decimals 0") == printed("""
+      Alloy: A 39.6%, B 60.4%. All proportions are by weight.
+      By atoms: A 297/448 (~66.29%), B 151/448 (~33.71%).
+
+      Lowest energy: -891/896 (~-0.9944) per atom
+        A2B 99% + B 1%
+
+      Adding B, while the other elements keep their ratio:
+        At B 60.4%: start
+            A2B 99% + B 1%
+        Then
+            A2B + B
+        At B 100%: A2B vanishes, end
+            B 100%
+
+      Free of brittle phases:
+        60.4% <= B <= 100%
+
+      Free of brittle phases, to 0 decimals:
+        B 60% to 100%
+      """)
+  })
+}
+
+test "limits go inward from an uncertain range and one that can't be made" with scenarios {
+  with_tool(() => {
+    write_file(
+      "t.csv",
+      """
+        phase,energy_per_atom,brittle,A,B
+        A,0,yes,1,
+        a,0,no,1,
+        A2B,-1,no,2,1
+        AB2,-1,no,1,2
+        """,
+    )
+    expect run_command("t.csv A=1 --add B --decimals 2") == printed("""
+      Alloy: A 100%, B 0%. All proportions are by atoms.
+
+      Lowest energy: 0 per atom
+      2 mixtures tie exactly, as does any blend of them:
+        A [brittle] 100%
+        a 100%
+
+      Adding B, while the other elements keep their ratio:
+        At B 0%: start, A2B appears
+            A [brittle] 100%
+         or a 100%
+        Then
+            A [brittle] + A2B
+         or a + A2B
+        At B 1/3 (~33.33%): A [brittle] vanishes, a vanishes, AB2 appears
+            A2B 100%
+        Then
+            A2B + AB2
+        At B 2/3 (~66.67%): A2B vanishes, AB2 vanishes
+            AB2 100%
+        Then
+            no mixture has this composition
+        At B 100%: end
+            no mixture has this composition
+
+      Free of brittle phases:
+        1/3 (~33.33%) <= B <= 2/3 (~66.67%)
+      Uncertain, since a brittle mixture ties with one that isn't:
+        0% <= B < 1/3 (~33.33%)
+
+      Free of brittle phases, to 2 decimals:
+        B 33.34% to 66.66%
+      """)
+  })
+}

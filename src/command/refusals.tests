@@ -239,3 +239,45 @@ test "a row that's commented out is refused, whichever column comes first" (seed
     expect ended.stderr.starts_with("settle: t.csv, line {at + 1}: ")
   })
 }
+
+test "a bad row is reported before a later unclosed quote" with scenarios {
+  with_tool(() => {
+    write_file(
+      "t.csv",
+      """
+        phase,energy_per_atom,brittle,A,B
+        A,0,no,1,
+        B,0,maybe,,1
+        "AB,-1,no,1,1
+        """,
+    )
+    expect run_command("t.csv A=1 B=1")
+      == refused("t.csv, line 3: brittle has to be yes, no or blank")
+  })
+}
+
+test "bad decimals are reported before a bad table or amount" with scenarios {
+  with_tool(() => {
+    write_file("t.csv", "phase,energy_per_atom,brittle,A,B\nA,0,no,1,\nA,0,no,,1\n")
+    expect run_command("t.csv A=-1 --add B --decimals 02")
+      == refused("--decimals needs one digit from 0 to 6, but got 02")
+  })
+}
+
+test "mending each complaint brings the next, from the options to the alloy" with scenarios {
+  with_tool(() => {
+    write_file("m.csv", "element,mass\nA,1")
+    for (arguments, complaint) in [
+      ("bad A=-1 --by-weight x --decimals 7 --melt 0", "--melt needs a number above 0, but got 0"),
+      ("bad A=-1 --by-weight x --decimals 7", "--decimals needs --add"),
+      ("bad A=-1 --add C --by-weight x", "bad, line 5: there's already a phase called B"),
+      ("tied A=0 --add C --by-weight x", "\"x\": no such file or folder"),
+      ("tied A=0 --add C --by-weight masses", "an alloy has 1 to 4 elements, but this has 0"),
+      ("tied A=1 --add C --by-weight masses", "the table has no element C, only A, B"),
+      ("tied A=1 --add A --by-weight masses", "there's no mass for A"),
+      ("tied A=1 --add A --by-weight m.csv", "the alloy is already pure A"),
+    ] {
+      expect run_command(arguments) == refused(complaint)
+    }
+  })
+}
