@@ -68,11 +68,11 @@ pub fn Addition.alloy_at(self, share: Fraction) -> Atoms {
   atoms
 }
 
-// Returns the share at which the alloy's product with the weights is zero, unless it's the same at
+// Returns the share at which the alloy's product with the factors is zero, unless it's the same at
 // every share.
-fn Addition.zero_of(self, weights: [Integer]) -> Fraction? {
-  with_none = dot(weights, @host)
-  with_all = weights[@element].mul(total(@host))
+fn Addition.zero_of(self, factors: [Integer]) -> Fraction? {
+  with_none = dot(factors, @host)
+  with_all = factors[@element].mul(total(@host))
   if with_none == with_all { none } else { Fraction(with_none, with_none.sub(with_all)) }
 }
 
@@ -211,9 +211,9 @@ fn Addition.possible_changes(self, phases: [Phase]) -> List<Fraction> {
   while gaps.pop() is some((low, high)) {
     share = middle(low, high)
     var from = low, to = high
-    for limit in @limits_of_answer(phases, share) {
-      if from.is_below(limit) and not share.is_below(limit) { from = limit }
-      if limit.is_below(to) and not limit.is_below(share) { to = limit }
+    for boundary in @boundaries_of_answer(phases, share) {
+      if from.is_below(boundary) and not share.is_below(boundary) { from = boundary }
+      if boundary.is_below(to) and not boundary.is_below(share) { to = boundary }
     }
 
     if from != low {
@@ -235,14 +235,14 @@ fn Addition.possible_changes(self, phases: [Phase]) -> List<Fraction> {
 // The answer at a share holds up to the nearest of these on each side. There the alloy crosses its
 // wall, or a phase runs out, or the phases start to leave atoms over. The lowest mixtures and their
 // blends move continuously, so while all of these mixtures last, no other can join them.
-fn Addition.limits_of_answer(self, phases: [Phase], share: Fraction) -> List<Fraction> {
+fn Addition.boundaries_of_answer(self, phases: [Phase], share: Fraction) -> List<Fraction> {
   boundaries: List<List<Integer>> = match settle(phases, @alloy_at(share)) {
     :out_of_reach(wall) => [wall.potentials]
     :settled(mixtures) =>
       mixtures.flat_map(mixture => Basis.of(mixture, phases, @host.size).inverse)
   }
 
-  boundaries.filter_map(weights => @zero_of(weights))
+  boundaries.filter_map(factors => @zero_of(factors))
 }
 
 // The phases that appear and vanish from one stage to the next. A phase is present if any tied

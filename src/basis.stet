@@ -3,7 +3,7 @@ import big { Integer }
 import ./fraction { divide_exactly }
 import ./mixture { Atoms, Mixture, Part, Phase, atoms_in, unit_atoms, value_at }
 import ./plane { dot, dot_value }
-import ./recipe { Recipe, contents, item, units_by_phase, units_in, values, weigh }
+import ./recipe { Recipe, contents, item, units_by_phase, units_in, values, sum_product }
 
 part proofs/basis
 

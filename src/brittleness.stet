@@ -11,9 +11,9 @@ import ./ties { accounts_for, can_settle_into, describes }
 part proofs/brittleness
 
 pub type Brittleness =
-  | free            // no lowest mixture has a brittle phase
-  | depends_on_tie  // some have one, and some don't
-  | brittle         // they all have one
+  | free       // no lowest mixture has a brittle phase
+  | uncertain  // some have one, and some don't
+  | brittle    // they all have one
   | out_of_reach
 
 // The stages from `first` to `last`, including both.
@@ -74,7 +74,7 @@ pub fn ranges(followed: ProofOnly<Addition>, phases: [Phase], stages: [Stage]) -
   }
 
   free = intervals_of(free_runs(phases, stages), stages)
-  uncertain = intervals_of(tied_runs(phases, stages), stages)
+  uncertain = intervals_of(uncertain_runs(phases, stages), stages)
   prove every share: Fraction { is_sorted_right(followed, phases, free, uncertain, share) } by {
     share_is_sorted_right(followed, phases, stages, free, uncertain, share)
   }
@@ -105,7 +105,7 @@ fn intervals_of(runs: [Run], stages: [Stage]) -> List<Interval> {
 }
 
 // Something forms, and however a tie falls, none of it is brittle.
-pub spec fn is_safe(phases: [Phase], stage: Stage) -> Bool {
+pub spec fn is_free(phases: [Phase], stage: Stage) -> Bool {
   stage.mixtures.size > 0 and every mixture in stage.mixtures { is_ductile(phases, mixture) }
 }
 
@@ -116,30 +116,30 @@ pub spec fn is_ductile(phases: [Phase], mixture: Mixture) -> Bool {
 }
 
 spec fn is_uncertain(phases: [Phase], stage: Stage) -> Bool {
-  not is_safe(phases, stage) and any mixture in stage.mixtures { is_ductile(phases, mixture) }
+  not is_free(phases, stage) and any mixture in stage.mixtures { is_ductile(phases, mixture) }
 }
 
 fn free_runs(phases: [Phase], stages: [Stage]) -> List<Run> {
-  claim every at, stage in stages { is_safe(phases, stage) == covers(result, at) }
+  claim every at, stage in stages { is_free(phases, stage) == covers(result, at) }
   claim every run in result { run.first <= run.last < stages.size }
 
   runs_of(:free, stages.map(stage => brittleness(phases, stage)))
 }
 
-fn tied_runs(phases: [Phase], stages: [Stage]) -> List<Run> {
+fn uncertain_runs(phases: [Phase], stages: [Stage]) -> List<Run> {
   claim every at, stage in stages { is_uncertain(phases, stage) == covers(result, at) }
   claim every run in result { run.first <= run.last < stages.size }
 
-  runs_of(:depends_on_tie, stages.map(stage => brittleness(phases, stage)))
+  runs_of(:uncertain, stages.map(stage => brittleness(phases, stage)))
 }
 
 fn brittleness(phases: [Phase], stage: Stage) -> Brittleness {
-  claim (result == :free) == is_safe(phases, stage)
-  claim (result == :depends_on_tie) == is_uncertain(phases, stage)
+  claim (result == :free) == is_free(phases, stage)
+  claim (result == :uncertain) == is_uncertain(phases, stage)
 
   if stage.mixtures.is_empty() { return :out_of_reach }
   if stage.mixtures.all(mixture => has_no_brittle_phase(phases, mixture)) { return :free }
-  if stage.mixtures.any(mixture => has_no_brittle_phase(phases, mixture)) { return :depends_on_tie }
+  if stage.mixtures.any(mixture => has_no_brittle_phase(phases, mixture)) { return :uncertain }
   :brittle
 }
 

@@ -5,7 +5,7 @@ fn runs_when_adding(phases: [Phase]) -> Text {
   addition = Addition.of(atoms_of([1, 0]), 1) else panic("there's another element")
   stages = addition.stages(phases)
   free = free_runs(phases, stages).map(run => (run.first, run.last))
-  tied = tied_runs(phases, stages).map(run => (run.first, run.last))
+  tied = uncertain_runs(phases, stages).map(run => (run.first, run.last))
   "free {free}, tied {tied}"
 }
 

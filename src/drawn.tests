@@ -87,7 +87,7 @@ fn draw_phases(edit rng: Rng, usual_elements: [Size], element_count: Size) -> Li
   roughness = 0.3 * F64(rng.below(4))
   var phases = List<Phase>()
   for at, counts in draw_compositions(edit rng, usual_elements, element_count) {
-    var energy = faces.map(face => weighed(counts, face)).max() else panic("there's a face")
+    var energy = faces.map(face => energy_on(face, counts)).max() else panic("there's a face")
     if rng.chance(roughness) { energy += rng.between(-4, 4) }
     phases.push(phase_of("P{at}", counts, energy, rng.chance(0.25)))
   }
@@ -95,8 +95,8 @@ fn draw_phases(edit rng: Rng, usual_elements: [Size], element_count: Size) -> Li
   phases
 }
 
-fn weighed(counts: [Int], weights: [Int]) -> Int {
-  List.filled_by(counts.size, element => counts[element] * weights[element]).sum()
+fn energy_on(face: [Int], counts: [Int]) -> Int {
+  List.filled_by(counts.size, element => counts[element] * face[element]).sum()
 }
 
 fn draw_compositions(

@@ -101,21 +101,21 @@ fn usable(candidates: [Size], phases: [Phase], alloy: [Integer]) -> List<Size> {
   }
 
   if not has_many_sets(alloy.size, candidates) { return candidates }
-  weights = wall_beside(candidates, candidates, phases, alloy) else return candidates
+  potentials = wall_beside(candidates, candidates, phases, alloy) else return candidates
   var on_wall = List<Size>()
   for done, at in candidates {
     invariant every each in candidates[..done] {
-      dot_value(weights, phases[each].atoms) != 0 or is_among(each, on_wall)
+      dot_value(potentials, phases[each].atoms) != 0 or is_among(each, on_wall)
     }
 
-    if dot(weights, phases[at].atoms).is_zero() { on_wall.push(at) }
+    if dot(potentials, phases[at].atoms).is_zero() { on_wall.push(at) }
   }
 
   prove every made: Recipe {
     if is_made_from(made, candidates, phases, alloy) { is_made_from(made, on_wall, phases, alloy) }
   } by {
     if is_made_from(made, candidates, phases, alloy) {
-      plane.no_phase_is_beyond(weights, phases, alloy, made)
+      plane.no_phase_is_beyond(potentials, phases, alloy, made)
     }
   }
 
@@ -213,22 +213,23 @@ fn is_dead_end(basis: Basis, candidates: [Size], phases: [Phase], alloy: [Intege
   }
 
   needed = basis.slots.filter_map(held => held)
-  weights = wall_beside(needed, needed + candidates, phases, alloy) else return false
-  if not needed.any(at => dot(weights, phases[at].atoms).sign() > 0) { return false }
+  potentials = wall_beside(needed, needed + candidates, phases, alloy) else return false
+  if not needed.any(at => dot(potentials, phases[at].atoms).sign() > 0) { return false }
 
   // Every completion would have this phase, which is beyond the wall.
-  prove any at, phase in phases { basis.holds(at) and dot_value(weights, phase.atoms) > 0 }
+  prove any at, phase in phases { basis.holds(at) and dot_value(potentials, phase.atoms) > 0 }
   prove every made: Recipe { not is_completion(made, basis, candidates, phases, alloy) } by {
     if is_completion(made, basis, candidates, phases, alloy) {
-      plane.no_phase_is_beyond(weights, phases, alloy, made)
+      plane.no_phase_is_beyond(potentials, phases, alloy, made)
     }
   }
 
   true
 }
 
-// Returns the weights of a wall, with one of the wanted phases beyond it if that can be. No allowed
-// phase is behind it, so a mixture that has one beyond it is beyond it too. The alloy isn't.
+// Returns the potentials of a wall, with one of the wanted phases beyond it if that can be. No
+// allowed phase is behind it, so a mixture that has one beyond it is beyond it too. The alloy
+// isn't.
 fn wall_beside(
   wanted: [Size],
   allowed: [Size],
@@ -241,8 +242,8 @@ fn wall_beside(
     }
   }
 
-  weights = simplex.wall_against(wanted, allowed, phases, alloy).potentials
-  if weights.size != alloy.size or dot(weights, alloy).sign() > 0 { return none }
-  if allowed.any(at => dot(weights, phases[at].atoms).sign() < 0) { return none }
-  weights
+  potentials = simplex.wall_against(wanted, allowed, phases, alloy).potentials
+  if potentials.size != alloy.size or dot(potentials, alloy).sign() > 0 { return none }
+  if allowed.any(at => dot(potentials, phases[at].atoms).sign() < 0) { return none }
+  potentials
 }

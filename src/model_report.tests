@@ -174,19 +174,19 @@ fn Ends.way_at(self, share: Ratio) -> Way {
 }
 
 // Returns each share at which this set starts or stops making the alloy.
-fn Ends.limits(self) -> List<Ratio> {
-  var limits = List<Ratio>()
+fn Ends.boundaries(self) -> List<Ratio> {
+  var boundaries = List<Ratio>()
   last_values = @with_all.units + @with_all.missing
   for at, first in @with_none.units + @with_none.missing {
     if first == last_values[at] { continue }
     share = Ratio(first, first - last_values[at])
     way = @way_at(share)
     if way.units.all(units => units >= 0) and way.missing.all(count => count == 0) {
-      limits.push(share)
+      boundaries.push(share)
     }
   }
 
-  limits
+  boundaries
 }
 
 // A point if `from == to`, and otherwise the range between them.
@@ -214,7 +214,7 @@ fn pieces_of(question: Question, element: Size) -> List<Piece> {
   })
 
   (start, end) = (Ratio(counts[element], counts.sum()), Ratio(1, 1))
-  var shares = all_ends.flat_map(ends => ends.limits())
+  var shares = all_ends.flat_map(ends => ends.boundaries())
   shares.retain(share => start.is_below(share) and share.is_below(end))
   shares.sort_with((a, b) => a.is_below(b))
   shares.dedup()
@@ -342,7 +342,7 @@ fn limits(pieces: [Piece], question: Question, element: Size, places: Int) -> Te
   (phases, whole) = (question.phases, 10.pow(places + 2))
   host = question.amounts.filter(((each, _)) => each != element)
   from_zero = measured_pieces(Question { ..question, amounts: host }, element)
-  unsafe = from_zero.filter(each => not each.is_free(phases))
+  unfree = from_zero.filter(each => not each.is_free(phases))
   var lines = ""
   for run in pieces.chunks_by(each => each.is_free(phases)) {
     if not run[0].is_free(phases) { continue }
@@ -352,7 +352,7 @@ fn limits(pieces: [Piece], question: Question, element: Size, places: Int) -> Te
     lowered = to.top * whole / to.bottom
     tries = [(low, high), (low, lowered), (raised, lowered)]
     (first, last) = tries.first_where(((a, b)) => {
-      a <= b and not unsafe.any(each => each.meets(Ratio(a, whole), Ratio(b, whole)))
+      a <= b and not unfree.any(each => each.meets(Ratio(a, whole), Ratio(b, whole)))
     }) else continue
 
     rest = if first == last { "only" } else { "to {limit_text(last, places)}" }

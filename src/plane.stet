@@ -4,7 +4,7 @@
 // plane has the lowest energy. This is the metallurgist's common tangent.
 import big { Integer }
 import ./mixture { Mixture, Part, Phase, atoms_in, energy_in, makes, unit_atoms, value_at }
-import ./recipe { Recipe, contents, energies, item, nothing_makes, recipe_of, values, weigh }
+import ./recipe { Recipe, contents, energies, item, nothing_makes, recipe_of, values, sum_product }
 
 part proofs/plane
 
@@ -29,18 +29,18 @@ pub spec fn is_out_of_reach(phases: [Phase], alloy: [Integer]) -> Bool {
   every mixture: Mixture { not makes(phases, mixture, alloy) }
 }
 
-pub spec fn dot_value(weights: [Integer], counts: [Integer]) -> Int {
-  range_list(0, weights.size).sum(at => value_at(weights, at) * value_at(counts, at))
+pub spec fn dot_value(factors: [Integer], counts: [Integer]) -> Int {
+  range_list(0, factors.size).sum(at => value_at(factors, at) * value_at(counts, at))
 }
 
-pub fn dot(weights: [Integer], counts: [Integer]) -> Integer {
-  claim result.value() == dot_value(weights, counts)
+pub fn dot(factors: [Integer], counts: [Integer]) -> Integer {
+  claim result.value() == dot_value(factors, counts)
 
   var sum = Integer.from_int(0)
-  for at, weight in weights {
-    invariant sum.value() == range_list(0, at).sum(i => value_at(weights, i) * value_at(counts, i))
+  for at, factor in factors {
+    invariant sum.value() == range_list(0, at).sum(i => value_at(factors, i) * value_at(counts, i))
 
-    sum = sum.add(weight.mul(counts[at]))
+    sum = sum.add(factor.mul(counts[at]))
   }
 
   sum
@@ -126,7 +126,7 @@ pub fn Plane.rules_out(self, phases: [Phase], alloy: [Integer]) -> Bool {
     mixture_is_above(self, phases, mixture, alloy)
   }
 
-  proof dot_is_weight(@potentials, alloy)
+  proof dot_is_sum_product(@potentials, alloy)
   proof nothing_is_beyond(self, phases, values(alloy))
 
   true

@@ -16,7 +16,7 @@ pub spec fn item(numbers: [Int], at: Int) -> Int {
 }
 
 // The total of some quantity, given how much of it is in a unit of each phase.
-pub spec fn weigh(units: [Int], per_unit: [Int]) -> Int {
+pub spec fn sum_product(units: [Int], per_unit: [Int]) -> Int {
   opaque
   range_list(0, units.size).sum(at => item(units, at) * item(per_unit, at))
 }
@@ -31,7 +31,7 @@ pub spec fn contents(phases: [Phase], element: Int) -> [Int] {
 // The atoms add up, though some amounts may be negative.
 pub spec fn Recipe.adds_up(self, phases: [Phase], alloy: [Int]) -> Bool {
   @units.size == phases.size and every element in 0..alloy.size {
-    weigh(@units, contents(phases, element)) == @batches * alloy[element]
+    sum_product(@units, contents(phases, element)) == @batches * alloy[element]
   }
 }
 
@@ -51,7 +51,7 @@ pub spec fn Recipe.has_same_phases(self, other: Recipe) -> Bool {
 
 // This is positive if the recipe has more of a quantity than the other, batch for batch.
 pub spec fn Recipe.excess_over(self, other: Recipe, per_unit: [Int]) -> Int {
-  weigh(@units, per_unit) * other.batches - weigh(other.units, per_unit) * @batches
+  sum_product(@units, per_unit) * other.batches - sum_product(other.units, per_unit) * @batches
 }
 
 // The recipe makes the alloy, and none that does has less energy.

@@ -3,7 +3,7 @@ import big { Integer }
 import ./basis { Basis }
 import ./mixture { Mixture, Phase, makes }
 import ./plane { Plane, dot }
-import ./recipe { Recipe, combined, contents, item, nothing_makes, recipe_of, values, weigh }
+import ./recipe { Recipe, combined, contents, item, nothing_makes, recipe_of, values, sum_product }
 import ./simplex
 import ./ties { can_be_made_from, has_no_empty_part }
 

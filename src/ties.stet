@@ -1,7 +1,7 @@
 // What it means to have found every tie. None of this is built into the program.
 import ./mixture { Mixture, Phase, are_compositions, value_at }
 import ./recipe {
-  Recipe, combined, contents, difference, energies, item, nothing_makes, recipe_of, weigh,
+  Recipe, combined, contents, difference, energies, item, nothing_makes, recipe_of, sum_product,
 }
 
 part proofs/ties

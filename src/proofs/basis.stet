@@ -327,7 +327,8 @@ pub proof fn parts_add_up(
   prove every phase in 0..phases.size { units_in(parts, phase) == units_in(unsorted, phase) }
 
   prove every element in 0..atoms.size {
-    weigh(made.units, contents(phases, element)) == basis.scale.value() * value_at(atoms, element)
+    sum_product(made.units, contents(phases, element))
+      == basis.scale.value() * value_at(atoms, element)
   } by {
     recipe.parts_hold(phases, unsorted, element)
     parts_hold_slots(basis, phases, amounts, atoms, element, basis.slots.size)
@@ -351,8 +352,8 @@ pub proof fn own_phases_suffice(
     if held is none { value_at(amounts, slot) == 0 }
   } by {
     row = basis.inverse[slot]
-    recipe.weighs_nothing(made.units, plane.products(phases, row))
+    recipe.total_is_zero(made.units, plane.products(phases, row))
     plane.products_add_up(phases, row, made, values(atoms))
-    plane.dot_is_weight(row, atoms)
+    plane.dot_is_sum_product(row, atoms)
   }
 }

@@ -61,7 +61,7 @@ proof fn stage_shows_brittleness(
   require followed.passes_through(stage, phases), is_settled(stage, phases), stage.has(share)
 
   spec alloy = followed.atoms_at(share)
-  claim is_safe(phases, stage)
+  claim is_free(phases, stage)
     == (can_be_ductile(phases, alloy) and not can_be_brittle(phases, alloy))
   claim is_uncertain(phases, stage)
     == (can_be_ductile(phases, alloy) and can_be_brittle(phases, alloy))
@@ -96,7 +96,7 @@ proof fn share_is_sorted_right(
   share: Fraction,
 ) {
   require followed.is_traced_by(stages, phases)
-  require is_in(free, share) == any stage in stages { is_safe(phases, stage) and stage.has(share) }
+  require is_in(free, share) == any stage in stages { is_free(phases, stage) and stage.has(share) }
   require is_in(uncertain, share)
     == any stage in stages { is_uncertain(phases, stage) and stage.has(share) }
   claim is_sorted_right(followed, phases, free, uncertain, share)
@@ -105,7 +105,7 @@ proof fn share_is_sorted_right(
   alloy = followed.atoms_at(share)
   prove every stage in stages {
     if stage.has(share) {
-      is_safe(phases, stage)
+      is_free(phases, stage)
           == (can_be_ductile(phases, alloy) and not can_be_brittle(phases, alloy))
         and is_uncertain(phases, stage)
           == (can_be_ductile(phases, alloy) and can_be_brittle(phases, alloy))

@@ -71,72 +71,73 @@ proof fn none_is_lower(
   mixture_is_above(plane, phases, other, alloy)
 }
 
-pub proof fn dot_is_weight(weights: [Integer], counts: [Integer]) {
-  require weights.size == counts.size
-  claim dot_value(weights, counts) == weigh(values(counts), values(weights))
+pub proof fn dot_is_sum_product(factors: [Integer], counts: [Integer]) {
+  require factors.size == counts.size
+  claim dot_value(factors, counts) == sum_product(values(counts), values(factors))
 
-  unfold weigh(values(counts), values(weights))
+  unfold sum_product(values(counts), values(factors))
 }
 
-pub spec fn products(phases: [Phase], weights: [Integer]) -> [Int] {
-  phases.map(phase => dot_value(weights, phase.atoms))
+pub spec fn products(phases: [Phase], factors: [Integer]) -> [Int] {
+  phases.map(phase => dot_value(factors, phase.atoms))
 }
 
-// Weighing a recipe's atoms gives the same total phase by phase as element by element.
-pub proof fn products_add_up(phases: [Phase], weights: [Integer], made: Recipe, alloy: [Int]) {
-  require made.adds_up(phases, alloy), weights.size == alloy.size
-  claim weigh(made.units, products(phases, weights)) == made.batches * weigh(alloy, values(weights))
+// With a factor for each element, a recipe's atoms have the same total by phases as by elements.
+pub proof fn products_add_up(phases: [Phase], factors: [Integer], made: Recipe, alloy: [Int]) {
+  require made.adds_up(phases, alloy), factors.size == alloy.size
+  claim sum_product(made.units, products(phases, factors))
+    == made.batches * sum_product(alloy, values(factors))
 
   prove every at in 0..phases.size {
-    item(made.units, at) * item(products(phases, weights), at)
-      == range_list(0, alloy.size).sum(element => cell(phases, weights, made, at, element))
+    item(made.units, at) * item(products(phases, factors), at)
+      == range_list(0, alloy.size).sum(element => cell(phases, factors, made, at, element))
   } by {
     sum_scaled(
       range_list(0, alloy.size),
       item(made.units, at),
-      element => value_at(weights, element) * value_at(phases[at].atoms, element),
-      element => cell(phases, weights, made, at, element),
+      element => value_at(factors, element) * value_at(phases[at].atoms, element),
+      element => cell(phases, factors, made, at, element),
     )
   }
 
   prove every element in 0..alloy.size {
-    made.batches * (item(alloy, element) * item(values(weights), element))
-      == range_list(0, phases.size).sum(at => cell(phases, weights, made, at, element))
+    made.batches * (item(alloy, element) * item(values(factors), element))
+      == range_list(0, phases.size).sum(at => cell(phases, factors, made, at, element))
   } by {
-    unfold weigh(made.units, contents(phases, element))
+    unfold sum_product(made.units, contents(phases, element))
     sum_scaled(
       range_list(0, phases.size),
-      value_at(weights, element),
+      value_at(factors, element),
       at => item(made.units, at) * item(contents(phases, element), at),
-      at => cell(phases, weights, made, at, element),
+      at => cell(phases, factors, made, at, element),
     )
   }
 
   sum_by_rows_or_columns(
     range_list(0, phases.size),
     range_list(0, alloy.size),
-    (at, element) => cell(phases, weights, made, at, element),
-    at => item(made.units, at) * item(products(phases, weights), at),
-    element => made.batches * (item(alloy, element) * item(values(weights), element)),
+    (at, element) => cell(phases, factors, made, at, element),
+    at => item(made.units, at) * item(products(phases, factors), at),
+    element => made.batches * (item(alloy, element) * item(values(factors), element)),
   )
   sum_scaled(
     range_list(0, alloy.size),
     made.batches,
-    element => item(alloy, element) * item(values(weights), element),
-    element => made.batches * (item(alloy, element) * item(values(weights), element)),
+    element => item(alloy, element) * item(values(factors), element),
+    element => made.batches * (item(alloy, element) * item(values(factors), element)),
   )
 }
 
-spec fn cell(phases: [Phase], weights: [Integer], made: Recipe, at: Int, element: Int) -> Int {
-  item(made.units, at) * value_at(weights, element) * unit_atoms(phases, at, element)
+spec fn cell(phases: [Phase], factors: [Integer], made: Recipe, at: Int, element: Int) -> Int {
+  item(made.units, at) * value_at(factors, element) * unit_atoms(phases, at, element)
 }
 
 // A recipe is above a floor by the total of its phases' heights, and none of those is negative.
 proof fn recipe_is_above(plane: Plane, phases: [Phase], made: Recipe, alloy: [Int]) {
   require is_floor(plane, phases), plane.potentials.size == alloy.size, made.makes(phases, alloy)
 
-  spec above = plane.scale.value() * weigh(made.units, energies(phases))
-    - made.batches * weigh(alloy, values(plane.potentials))
+  spec above = plane.scale.value() * sum_product(made.units, energies(phases))
+    - made.batches * sum_product(alloy, values(plane.potentials))
   claim above >= 0
   claim above > 0 or plane.has_all_of(phases, made)
 
@@ -162,7 +163,7 @@ proof fn mixture_touches(plane: Plane, phases: [Phase], mixture: Mixture, alloy:
 
   lowest = recipe_of(phases, mixture)
   recipe.mixture_is_recipe(phases, mixture, alloy)
-  dot_is_weight(plane.potentials, alloy)
+  dot_is_sum_product(plane.potentials, alloy)
   prove every other: Recipe {
     if other.makes(phases, values(alloy)) { other.excess_over(lowest, energies(phases)) >= 0 }
   } by {
@@ -179,8 +180,8 @@ proof fn excess_is_height(
 ) {
   require is_floor(plane, phases), plane.potentials.size == alloy.size, plane.scale.value() > 0
   require on_plane.batches > 0, other.makes(phases, alloy)
-  require plane.scale.value() * weigh(on_plane.units, energies(phases))
-    == on_plane.batches * weigh(alloy, values(plane.potentials))
+  require plane.scale.value() * sum_product(on_plane.units, energies(phases))
+    == on_plane.batches * sum_product(alloy, values(plane.potentials))
 
   spec excess = other.excess_over(on_plane, energies(phases))
   claim excess >= 0
@@ -191,7 +192,7 @@ proof fn excess_is_height(
 
 pub proof fn nothing_is_beyond(wall: Plane, phases: [Phase], alloy: [Int]) {
   require is_floor(wall, phases), wall.potentials.size == alloy.size, wall.scale.value() == 0
-  require weigh(alloy, values(wall.potentials)) > 0
+  require sum_product(alloy, values(wall.potentials)) > 0
   claim nothing_makes(phases, alloy)
 
   prove every made: Recipe { not made.makes(phases, alloy) } by {
@@ -202,17 +203,17 @@ pub proof fn nothing_is_beyond(wall: Plane, phases: [Phase], alloy: [Int]) {
 // If an alloy isn't beyond a wall, and a recipe for it has no phase behind that, it has none
 // beyond.
 pub proof fn no_phase_is_beyond(
-  weights: [Integer],
+  factors: [Integer],
   phases: [Phase],
   alloy: [Integer],
   made: Recipe,
 ) {
-  require made.makes(phases, values(alloy)), weights.size == alloy.size
-  require dot_value(weights, alloy) <= 0
-  require every at, phase in phases { not made.has(at) or dot_value(weights, phase.atoms) >= 0 }
-  claim every at, phase in phases { not made.has(at) or dot_value(weights, phase.atoms) == 0 }
+  require made.makes(phases, values(alloy)), factors.size == alloy.size
+  require dot_value(factors, alloy) <= 0
+  require every at, phase in phases { not made.has(at) or dot_value(factors, phase.atoms) >= 0 }
+  claim every at, phase in phases { not made.has(at) or dot_value(factors, phase.atoms) == 0 }
 
-  dot_is_weight(weights, alloy)
-  products_add_up(phases, weights, made, values(alloy))
-  recipe.no_term_exceeds(made.units, products(phases, weights))
+  dot_is_sum_product(factors, alloy)
+  products_add_up(phases, factors, made, values(alloy))
+  recipe.no_term_exceeds(made.units, products(phases, factors))
 }

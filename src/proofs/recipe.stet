@@ -17,15 +17,15 @@ pub proof fn sums_combine(
   x: fn(Int) -> Int,
   b: Int,
   y: fn(Int) -> Int,
-  weight: fn(Int) -> Int,
+  factor: fn(Int) -> Int,
 ) {
   require every at in 0..count { c * z(at) == a * x(at) + b * y(at) }
   decreases count
-  claim c * range_list(0, count).sum(at => z(at) * weight(at))
-    == a * range_list(0, count).sum(at => x(at) * weight(at))
-      + b * range_list(0, count).sum(at => y(at) * weight(at))
+  claim c * range_list(0, count).sum(at => z(at) * factor(at))
+    == a * range_list(0, count).sum(at => x(at) * factor(at))
+      + b * range_list(0, count).sum(at => y(at) * factor(at))
 
-  if count > 0 { sums_combine(count - 1, c, z, a, x, b, y, weight) }
+  if count > 0 { sums_combine(count - 1, c, z, a, x, b, y, factor) }
 }
 
 pub proof fn one_term(count: Int, only: Int, term: fn(Int) -> Int) {
@@ -35,10 +35,10 @@ pub proof fn one_term(count: Int, only: Int, term: fn(Int) -> Int) {
   sum_differs_at(range_list(0, count), only, term, _ => 0)
 }
 
-pub proof fn weights_combine(a: Int, first: Recipe, b: Int, second: Recipe, per_unit: [Int]) {
+pub proof fn totals_combine(a: Int, first: Recipe, b: Int, second: Recipe, per_unit: [Int]) {
   require first.units.size == second.units.size
-  claim weigh(combined(a, first, b, second).units, per_unit)
-    == a * weigh(first.units, per_unit) + b * weigh(second.units, per_unit)
+  claim sum_product(combined(a, first, b, second).units, per_unit)
+    == a * sum_product(first.units, per_unit) + b * sum_product(second.units, per_unit)
 
   sum = combined(a, first, b, second).units
   sums_combine(
@@ -55,7 +55,7 @@ pub proof fn weights_combine(a: Int, first: Recipe, b: Int, second: Recipe, per_
 
 pub proof fn quantities_combine(a: Int, x: [Int], b: Int, y: [Int], sum: [Int], units: [Int]) {
   require every at in 0..units.size { item(sum, at) == a * item(x, at) + b * item(y, at) }
-  claim weigh(units, sum) == a * weigh(units, x) + b * weigh(units, y)
+  claim sum_product(units, sum) == a * sum_product(units, x) + b * sum_product(units, y)
 
   sums_combine(
     units.size,
@@ -71,24 +71,26 @@ pub proof fn quantities_combine(a: Int, x: [Int], b: Int, y: [Int], sum: [Int], 
 
 pub proof fn no_term_exceeds(units: [Int], per_unit: [Int]) {
   require every at in 0..units.size { units[at] * item(per_unit, at) >= 0 }
-  claim weigh(units, per_unit) >= 0
-  claim every at in 0..units.size { units[at] * item(per_unit, at) <= weigh(units, per_unit) }
+  claim sum_product(units, per_unit) >= 0
+  claim every at in 0..units.size {
+    units[at] * item(per_unit, at) <= sum_product(units, per_unit)
+  }
 }
 
-pub proof fn weighs_nothing(units: [Int], per_unit: [Int]) {
+pub proof fn total_is_zero(units: [Int], per_unit: [Int]) {
   require every at in 0..units.size { units[at] == 0 or item(per_unit, at) == 0 }
-  claim weigh(units, per_unit) == 0
+  claim sum_product(units, per_unit) == 0
 }
 
-pub proof fn parts_weigh(phases: [Phase], parts: [Part], per_unit: [Int]) {
+pub proof fn total_by_parts(phases: [Phase], parts: [Part], per_unit: [Int]) {
   require per_unit.size == phases.size
   decreases parts.size
-  claim weigh(units_by_phase(phases, parts), per_unit)
+  claim sum_product(units_by_phase(phases, parts), per_unit)
     == parts.sum(part => part.units.value() * item(per_unit, part.phase))
 
   units = units_by_phase(phases, parts)
   if parts.last() is some(last) {
-    parts_weigh(phases, parts[..parts.size - 1], per_unit)
+    total_by_parts(phases, parts[..parts.size - 1], per_unit)
     earlier = units_by_phase(phases, parts[..parts.size - 1])
     prove every at in 0..phases.size {
       item(units, at) == item(earlier, at) + if at == last.phase { last.units.value() } else { 0 }
@@ -105,26 +107,26 @@ pub proof fn parts_weigh(phases: [Phase], parts: [Part], per_unit: [Int]) {
       prove units == earlier
     }
   } else {
-    weighs_nothing(units, per_unit)
+    total_is_zero(units, per_unit)
   }
 }
 
 pub proof fn parts_hold(phases: [Phase], parts: [Part], element: Int) {
-  claim weigh(units_by_phase(phases, parts), contents(phases, element))
+  claim sum_product(units_by_phase(phases, parts), contents(phases, element))
     == atoms_in(phases, parts, element)
 
-  parts_weigh(phases, parts, contents(phases, element))
+  total_by_parts(phases, parts, contents(phases, element))
 }
 
 pub proof fn mixture_is_recipe(phases: [Phase], mixture: Mixture, alloy: [Integer]) {
   require makes(phases, mixture, alloy)
   claim recipe_of(phases, mixture).makes(phases, values(alloy))
-  claim weigh(recipe_of(phases, mixture).units, energies(phases))
+  claim sum_product(recipe_of(phases, mixture).units, energies(phases))
     == energy_in(phases, mixture.parts)
 
-  parts_weigh(phases, mixture.parts, energies(phases))
+  total_by_parts(phases, mixture.parts, energies(phases))
   prove every element in 0..alloy.size {
-    weigh(units_by_phase(phases, mixture.parts), contents(phases, element))
+    sum_product(units_by_phase(phases, mixture.parts), contents(phases, element))
       == atoms_in(phases, mixture.parts, element)
   } by {
     parts_hold(phases, mixture.parts, element)
@@ -144,9 +146,9 @@ pub proof fn combination_adds_up(
 
   sum = combined(a, first, b, second)
   prove every element in 0..alloy.size {
-    weigh(sum.units, contents(phases, element)) == sum.batches * alloy[element]
+    sum_product(sum.units, contents(phases, element)) == sum.batches * alloy[element]
   } by {
-    weights_combine(a, first, b, second, contents(phases, element))
+    totals_combine(a, first, b, second, contents(phases, element))
   }
 }
 
@@ -168,7 +170,7 @@ pub proof fn phase_makes_itself(phases: [Phase], phase: Int) {
 
   (units, atoms) = (only(phases, phase).units, phases[phase].atoms)
   prove every element in 0..atoms.size {
-    weigh(units, contents(phases, element)) == value_at(atoms, element)
+    sum_product(units, contents(phases, element)) == value_at(atoms, element)
   } by {
     one_term(units.size, phase, at => item(units, at) * item(contents(phases, element), at))
   }
@@ -180,7 +182,7 @@ pub proof fn has_atoms_of(phases: [Phase], made: Recipe, phase: Int, element: In
   require every units in made.units { units >= 0 }
   require every each in phases { value_at(each.atoms, element) >= 0 }
   claim if value_at(phases[phase].atoms, element) > 0 {
-    weigh(made.units, contents(phases, element)) > 0
+    sum_product(made.units, contents(phases, element)) > 0
   }
 
   no_term_exceeds(made.units, contents(phases, element))

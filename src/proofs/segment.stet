@@ -56,9 +56,9 @@ pub proof fn ends_make_inside(
   }
 
   prove every element in 0..inside.alloy.size {
-    weigh(mixed.units, contents(phases, element)) == mixed.batches * inside.alloy[element]
+    sum_product(mixed.units, contents(phases, element)) == mixed.batches * inside.alloy[element]
   } by {
-    recipe.weights_combine(a, at_first, b, at_last, contents(phases, element))
+    recipe.totals_combine(a, at_first, b, at_last, contents(phases, element))
   }
 
   prove every phase in 0..phases.size {
@@ -83,9 +83,9 @@ proof fn inside_is_beyond(
 
   claim nothing_makes(phases, inside.alloy)
 
-  weights = values(wall.potentials)
-  plane.dot_is_weight(wall.potentials, first)
-  plane.dot_is_weight(wall.potentials, last)
+  potentials = values(wall.potentials)
+  plane.dot_is_sum_product(wall.potentials, first)
+  plane.dot_is_sum_product(wall.potentials, last)
   recipe.sums_combine(
     first.size,
     inside.batches,
@@ -94,9 +94,9 @@ proof fn inside_is_beyond(
     at => item(values(first), at),
     inside.of_last,
     at => item(values(last), at),
-    at => item(weights, at),
+    at => item(potentials, at),
   )
-  prove inside.batches * weigh(inside.alloy, weights)
+  prove inside.batches * sum_product(inside.alloy, potentials)
     == inside.of_first * at_first + inside.of_last * at_last
   plane.nothing_is_beyond(wall, phases, inside.alloy)
 }

@@ -32,8 +32,8 @@ proof fn nudge_works(
   times = end.batches * start.units.sum() + 1
   recipe.combination_adds_up(phases, start.batches, end, -end.batches, start, other_alloy)
   recipe.combination_adds_up(phases, times, made, 1, step, alloy)
-  recipe.weights_combine(start.batches, end, -end.batches, start, costs)
-  recipe.weights_combine(times, made, 1, step, costs)
+  recipe.totals_combine(start.batches, end, -end.batches, start, costs)
+  recipe.totals_combine(times, made, 1, step, costs)
   prove every phase in 0..phases.size { moved.units[phase] >= 0 } by {
     prove start.units[phase] <= start.units.sum()
     mul_nonnegative(start.batches, end.units[phase])
@@ -145,7 +145,7 @@ proof fn reaction_removes_a_phase(
   require are_compositions(phases, alloy.size),
     made.makes(phases, alloy),
     is_reaction_in(phases, reaction, made, alloy)
-  require weigh(reaction.units, costs) <= 0, best.batches > 0
+  require sum_product(reaction.units, costs) <= 0, best.batches > 0
 
   spec rest = reacted(made, reaction)
   claim rest.makes(phases, alloy) and rest.has_only_phases_of(made)
@@ -160,7 +160,7 @@ proof fn reaction_removes_a_phase(
   (times, steps) = (-item(reaction.units, gone), item(made.units, gone))
   prove times > 0 and steps > 0
   recipe.combination_adds_up(phases, times, made, steps, reaction, alloy)
-  recipe.weights_combine(times, made, steps, reaction, costs)
+  recipe.totals_combine(times, made, steps, reaction, costs)
   prove every phase in 0..phases.size { rest.units[phase] >= 0 } by {
     prove rest.units[phase] == times * made.units[phase] + steps * reaction.units[phase]
   }
@@ -168,12 +168,17 @@ proof fn reaction_removes_a_phase(
   prove rest.has_only_phases_of(made) and not rest.has(gone)
   fewer_phases(rest, made, gone, phases.size)
   prove rest.excess_over(best, costs)
-    == times * made.excess_over(best, costs) + steps * best.batches * weigh(reaction.units, costs)
+    == times * made.excess_over(best, costs)
+      + steps * best.batches * sum_product(reaction.units, costs)
 }
 
 // Returns the reaction in the direction that doesn't raise the cost.
 spec fn downhill(reaction: Recipe, costs: [Int]) -> Recipe {
-  if weigh(reaction.units, costs) <= 0 { reaction } else { combined(-1, reaction, 0, reaction) }
+  if sum_product(reaction.units, costs) <= 0 {
+    reaction
+  } else {
+    combined(-1, reaction, 0, reaction)
+  }
 }
 
 proof fn downhill_is_reaction(
@@ -185,10 +190,10 @@ proof fn downhill_is_reaction(
 ) {
   require is_reaction_in(phases, reaction, made, alloy)
   claim is_reaction_in(phases, downhill(reaction, costs), made, alloy)
-  claim weigh(downhill(reaction, costs).units, costs) <= 0
+  claim sum_product(downhill(reaction, costs).units, costs) <= 0
 
   recipe.combination_adds_up(phases, -1, reaction, 0, reaction, alloy)
-  recipe.weights_combine(-1, reaction, 0, reaction, costs)
+  recipe.totals_combine(-1, reaction, 0, reaction, costs)
 }
 
 proof fn same_proportions_cost_the_same(first: Recipe, second: Recipe, best: Recipe, costs: [Int]) {
@@ -196,8 +201,8 @@ proof fn same_proportions_cost_the_same(first: Recipe, second: Recipe, best: Rec
   require first.batches > 0, second.batches > 0, first.excess_over(best, costs) >= 0
   claim second.excess_over(best, costs) >= 0
 
-  recipe.weights_combine(second.batches, first, -first.batches, second, costs)
-  recipe.weighs_nothing(difference(first, second).units, costs)
+  recipe.totals_combine(second.batches, first, -first.batches, second, costs)
+  recipe.total_is_zero(difference(first, second).units, costs)
   prove second.batches * first.excess_over(best, costs)
     == first.batches * second.excess_over(best, costs)
 }
@@ -236,7 +241,7 @@ proof fn no_blend_costs_less(
 // Returns the position of the mixture that costs least, batch for batch.
 spec fn cheapest(phases: [Phase], mixtures: [Mixture], costs: [Int]) -> Int {
   least_ratio(
-    mixtures.map(mixture => weigh(recipe_of(phases, mixture).units, costs)),
+    mixtures.map(mixture => sum_product(recipe_of(phases, mixture).units, costs)),
     mixtures.map(mixture => mixture.batches.value()),
     mixtures.size,
   )
@@ -287,11 +292,11 @@ proof fn as_low_is_lowest(phases: [Phase], lowest: Recipe, made: Recipe, alloy: 
     if other.makes(phases, alloy) { other.excess_over(made, energies(phases)) >= 0 }
   } by {
     recipe.ratios_chain(
-      weigh(made.units, energies(phases)),
+      sum_product(made.units, energies(phases)),
       made.batches,
-      weigh(lowest.units, energies(phases)),
+      sum_product(lowest.units, energies(phases)),
       lowest.batches,
-      weigh(other.units, energies(phases)),
+      sum_product(other.units, energies(phases)),
       other.batches,
     )
   }
@@ -318,7 +323,7 @@ proof fn some_mixture_is_within(
   costs = lowest.units.map(units => if units == 0 { 1 } else { 0 })
   none_is_cheaper(phases, mixtures, alloy, costs)
   best = recipe_of(phases, mixtures[cheapest(phases, mixtures, costs)])
-  recipe.weighs_nothing(lowest.units, costs)
+  recipe.total_is_zero(lowest.units, costs)
   prove every moved: Recipe {
     if moved.makes(phases, other_alloy) and moved.has_same_phases(best) {
       best.has_only_phases_of(lowest)
@@ -326,7 +331,7 @@ proof fn some_mixture_is_within(
   } by {
     cheapest_stays_cheapest(phases, mixtures, alloy, costs, best, moved, lowest, other_alloy)
     recipe.no_term_exceeds(moved.units, costs)
-    prove weigh(moved.units, costs) <= 0
+    prove sum_product(moved.units, costs) <= 0
   }
 }
 
@@ -353,20 +358,20 @@ proof fn some_mixture_has(
   none_is_cheaper(phases, mixtures, alloy, costs)
   best = recipe_of(phases, mixtures[cheapest(phases, mixtures, costs)])
   recipe.one_term(phases.size, phase, at => item(lowest.units, at) * item(costs, at))
-  prove weigh(lowest.units, costs) < 0
+  prove sum_product(lowest.units, costs) < 0
   prove every moved: Recipe {
     if moved.makes(phases, other_alloy) and moved.has_same_phases(best) { best.has(phase) }
   } by {
     cheapest_stays_cheapest(phases, mixtures, alloy, costs, best, moved, lowest, other_alloy)
 
     // It costs no more than the recipe, whose cost is negative.
-    prove weigh(moved.units, costs) < 0 by {
-      mul_monotonic(weigh(lowest.units, costs), -1, moved.batches)
-      if weigh(moved.units, costs) >= 0 {
-        mul_nonnegative(weigh(moved.units, costs), lowest.batches)
+    prove sum_product(moved.units, costs) < 0 by {
+      mul_monotonic(sum_product(lowest.units, costs), -1, moved.batches)
+      if sum_product(moved.units, costs) >= 0 {
+        mul_nonnegative(sum_product(moved.units, costs), lowest.batches)
       }
     }
 
-    if not moved.has(phase) { recipe.weighs_nothing(moved.units, costs) }
+    if not moved.has(phase) { recipe.total_is_zero(moved.units, costs) }
   }
 }

@@ -28,9 +28,9 @@ proof fn parts_add_up(masses: Masses, mixture: Mixture, phases: [Phase], alloy: 
   prove plane.products(phases, masses.per_atom) == unit_weights(masses, phases)
 
   recipe.mixture_is_recipe(phases, mixture, alloy)
-  recipe.parts_weigh(phases, mixture.parts, plane.products(phases, masses.per_atom))
+  recipe.total_by_parts(phases, mixture.parts, plane.products(phases, masses.per_atom))
   plane.products_add_up(phases, masses.per_atom, recipe_of(phases, mixture), values(alloy))
-  plane.dot_is_weight(masses.per_atom, alloy)
+  plane.dot_is_sum_product(masses.per_atom, alloy)
   prove dot_value(masses.per_atom, alloy) == masses.whole_weight(values(alloy))
 }
 
