@@ -1,7 +1,7 @@
 // Reads the user's table of atomic masses from CSV.
 import csv
 import ./fraction { Fraction }
-import ./table_rows { Row, is_symbol, next_row, read_header }
+import ./table_rows { Row, is_symbol, next_row, read_header, symbol_form }
 
 // Each element's mass, by its name.
 pub type MassTable = Map<Text, Fraction>
@@ -15,11 +15,7 @@ pub fn parse(text: Str) -> MassTable {
   while next_row(edit reader) is some(row) {
     row.check_size(header)
     name = row.cells[name_column]
-    if not is_symbol(name) {
-      fail row.error(
-        "an element's name is one capital from A to Z and then at most one small letter from a to z"
-      )
-    }
+    if not is_symbol(name) { fail row.error("an element's name is {symbol_form}") }
 
     if masses.has(name) { fail row.error("there's already a mass for {name}") }
     masses[name] = fraction.parse_positive(row.cells[mass_column])

@@ -2,7 +2,7 @@
 import csv
 import ./fraction { Fraction }
 import ./mixture { Phase, PhaseName, total }
-import ./table_rows { Row, is_symbol, next_row, read_header }
+import ./table_rows { Row, is_symbol, next_row, read_header, symbol_form }
 
 pub data PhaseTable { elements: List<Text>, phases: List<Phase> }
 
@@ -77,10 +77,7 @@ fn find_columns(header: Row) -> Columns {
   for at, cell in header.cells {
     if [name, brittle, energy].any(known => titles[known] == titles[at]) { continue }
     if not is_symbol(cell) {
-      fail header.error(
-        "the column {cell} isn't an element, "
-          + "whose name is one capital from A to Z and then at most one small letter from a to z"
-      )
+      fail header.error("the column {cell} isn't an element, whose name is {symbol_form}")
     }
 
     elements.push(at)

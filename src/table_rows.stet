@@ -33,3 +33,6 @@ pub fn next_row(edit reader: csv.Reader) -> Row? {
 
 // Tests just the form of a chemical symbol, so that a table can have components such as A and Xx.
 pub fn is_symbol(name: Str) -> Bool { name.bytes is ['A'..='Z'] | ['A'..='Z', 'a'..='z'] }
+
+// What `is_symbol` accepts, in the words of a complaint.
+pub const symbol_form = "one capital from A to Z and then at most one small letter from a to z"
