@@ -1,15 +1,11 @@
 // What an alloy settles into.
 import big { Integer }
-import ./basis { Basis, empty_is_right, own_phases_suffice, parts_add_up, put_keeps_right }
-import ./mixture { Mixture, Phase, are_compositions, has_compositions, value_at }
-import ./plane { Plane, dot, dot_value, height, is_lowest, is_out_of_reach }
-import ./recipe { Recipe, item, nothing_makes, recipe_of, units_by_phase, values }
+import ./mixture { Mixture, Phase, has_compositions }
+import ./plane { Plane, is_lowest, is_out_of_reach }
+import ./recipe { nothing_makes, recipe_of, values }
 import ./simplex
-import ./ties {
-  has_no_empty_part, has_same_proportions, is_blend, is_listed, is_reaction_in, lists_every_tie,
-}
-
-part proofs/equilibrium
+import ./tie_search
+import ./ties { lists_every_tie }
 
 pub type Equilibrium =
   // Every lowest mixture that isn't a blend of other lowest ones, in the table's order. More than
@@ -37,7 +33,7 @@ pub fn settle(phases: [Phase], alloy: [Integer]) -> Equilibrium {
       :out_of_reach(wall)
     }
     :tangent(plane) => {
-      mixtures = mixtures_on(plane, phases, alloy)
+      mixtures = tie_search.mixtures_on(plane, phases, alloy)
       if mixtures.is_empty() or not plane.confirms(phases, mixtures, alloy) {
         panic("the search's plane confirms its mixtures")
       }
@@ -54,196 +50,4 @@ pub fn Equilibrium.mixtures(take self) -> List<Mixture> {
     :settled(mixtures) => mixtures
     :out_of_reach(_) => []
   }
-}
-
-fn mixtures_on(plane: Plane, phases: [Phase], alloy: [Integer]) -> List<Mixture> {
-  proved require are_compositions(phases, alloy.size)
-  claim every mixture in result { has_no_empty_part(mixture) }
-  claim every made: Recipe {
-    if made.makes(phases, values(alloy)) and plane.has_all_of(phases, made) {
-      is_listed(phases, result, made) or is_blend(phases, made, values(alloy))
-    }
-  }
-
-  var candidates = List<Size>()
-  for at, phase in phases {
-    if has_elements_of(alloy, phase) and plane.height_of(phase).is_zero() { candidates.push(at) }
-  }
-
-  empty = Basis.empty(alloy.size)
-  proof empty_is_right(empty, phases)
-  prove every made: Recipe {
-    if made.makes(phases, values(alloy)) and plane.has_all_of(phases, made) {
-      is_completion(made, empty, candidates, phases, alloy)
-    }
-  } by {
-    lowest_is_completion(plane, empty, candidates, phases, alloy, made)
-  }
-
-  // A pure element can complete nearly any blend, so few sets are dead ends until it's been tried.
-  ordered = usable(candidates, phases, alloy).sorted_by(at => not phases[at].is_pure())
-  var mixtures = completions(empty, ordered, phases, alloy)
-  mixtures.sort_by(mixture => mixture.parts.map(part => part.phase))
-  mixtures
-}
-
-fn has_elements_of(alloy: [Integer], phase: Phase) -> Bool {
-  every element, count in phase.atoms { count.is_zero() or not alloy[element].is_zero() }
-}
-
-// Leaves out candidates that no mixture of them has. If several planes fit under the alloy, each
-// may touch many such phases, and which plane is found depends on the order of the rows.
-fn usable(candidates: [Size], phases: [Phase], alloy: [Integer]) -> List<Size> {
-  proved require every phase in candidates { phase < phases.size }
-  claim every phase in result { phase < phases.size }
-  claim every made: Recipe {
-    if is_made_from(made, candidates, phases, alloy) { is_made_from(made, result, phases, alloy) }
-  }
-
-  if not has_many_sets(alloy.size, candidates) { return candidates }
-  potentials = wall_beside(candidates, candidates, phases, alloy) else return candidates
-  var on_wall = List<Size>()
-  for done, at in candidates {
-    invariant every each in candidates[..done] {
-      dot_value(potentials, phases[each].atoms) != 0 or is_among(each, on_wall)
-    }
-
-    if dot(potentials, phases[at].atoms).is_zero() { on_wall.push(at) }
-  }
-
-  prove every made: Recipe {
-    if is_made_from(made, candidates, phases, alloy) { is_made_from(made, on_wall, phases, alloy) }
-  } by {
-    if is_made_from(made, candidates, phases, alloy) {
-      plane.no_phase_is_beyond(potentials, phases, alloy, made)
-    }
-  }
-
-  if on_wall.size < candidates.size { usable(on_wall, phases, alloy) } else { on_wall }
-}
-
-// Returns each way to make the alloy from all of the basis's phases and some of the candidates. A
-// mixture is a blend of others just when its compositions depend on each other, so those are
-// skipped.
-fn completions(
-  basis: Basis,
-  candidates: [Size],
-  phases: [Phase],
-  alloy: [Integer],
-) -> List<Mixture> {
-  proved require basis.is_right(phases) and basis.slots.size == alloy.size
-  proved require are_compositions(phases, alloy.size)
-  proved require every phase in candidates { phase < phases.size }
-  claim every mixture in result { has_no_empty_part(mixture) }
-  claim has_every_completion(result, basis, candidates, phases, alloy)
-
-  amounts = basis.amounts(alloy)
-  if basis.empty_slot_in(amounts) is none {
-    // These amounts are final, since any further phase would get none.
-    mixture = basis.mixture(amounts)
-    prove every made: Recipe {
-      if is_completion(made, basis, candidates, phases, alloy) {
-        is_blend(phases, made, values(alloy))
-          or (has_no_empty_part(mixture) and has_same_proportions(recipe_of(phases, mixture), made))
-      }
-    } by {
-      final_amounts_are_only_ones(basis, amounts, mixture, candidates, phases, alloy, made)
-    }
-
-    return if mixture.parts.all(part => part.units.sign() > 0) { [mixture] } else { [] }
-  }
-
-  // Without this, every set of the candidates would be tried, however few of them make the alloy.
-  if has_many_sets(basis.empty_slot_count(), candidates)
-      and is_dead_end(basis, candidates, phases, alloy) {
-    return []
-  }
-
-  ordered = in_search_order(basis, candidates, phases, alloy)
-  var mixtures = List<Mixture>()
-  for at, phase in ordered {
-    // Whatever hasn't been found yet needs none of the candidates that have been tried.
-    invariant leaves_only(ordered[at..], mixtures, basis, ordered, phases, alloy)
-
-    used = basis.amounts(phases[phase].atoms)
-    slot = basis.empty_slot_in(used) else {
-      proof dependent_phase_is_done(basis, used, ordered, at, mixtures, phases, alloy)
-      continue
-    }
-
-    var larger = copy basis
-    larger.put(slot, phase, used)
-    proof put_keeps_right(larger, basis, slot, phase, used, phases)
-    more = completions(larger, ordered[at + 1..], phases, alloy)
-    proof tried_phase_is_done(basis, larger, slot, ordered, at, mixtures, more, phases, alloy)
-    mixtures.append(more)
-  }
-
-  proof none_is_left(basis, amounts, ordered, mixtures, phases, alloy)
-  mixtures
-}
-
-// Puts first the phases that the mixtures rely on, such as a pure element that the alloy is rich
-// in. While those are still to come, nearly any set can be part of a blend, so it isn't a dead end.
-fn in_search_order(
-  basis: Basis,
-  candidates: [Size],
-  phases: [Phase],
-  alloy: [Integer],
-) -> List<Size> {
-  claim is_permutation(result, candidates)
-
-  // The order only matters if the next step looks for dead ends.
-  if not has_many_sets(basis.empty_slot_count() - 1, candidates) { return candidates }
-  key_phases = simplex.key_phases(basis.slots.filter_map(held => held), candidates, phases, alloy)
-  candidates.sorted_by(at => not key_phases.has(at))
-}
-
-// With one slot to fill, or few candidates, trying them all is quicker than looking for a dead end.
-fn has_many_sets(empty_slots: Int, candidates: [Size]) -> Bool {
-  empty_slots > 1 and candidates.size > 8
-}
-
-// Returns true if the alloy can't be made from all of the basis's phases and some of the
-// candidates.
-fn is_dead_end(basis: Basis, candidates: [Size], phases: [Phase], alloy: [Integer]) -> Bool {
-  proved require basis.is_right(phases)
-  claim if result {
-    every made: Recipe { not is_completion(made, basis, candidates, phases, alloy) }
-  }
-
-  needed = basis.slots.filter_map(held => held)
-  potentials = wall_beside(needed, needed + candidates, phases, alloy) else return false
-  if not needed.any(at => dot(potentials, phases[at].atoms).sign() > 0) { return false }
-
-  // Every completion would have this phase, which is beyond the wall.
-  prove any at, phase in phases { basis.holds(at) and dot_value(potentials, phase.atoms) > 0 }
-  prove every made: Recipe { not is_completion(made, basis, candidates, phases, alloy) } by {
-    if is_completion(made, basis, candidates, phases, alloy) {
-      plane.no_phase_is_beyond(potentials, phases, alloy, made)
-    }
-  }
-
-  true
-}
-
-// Returns the potentials of a wall, with one of the wanted phases beyond it if that can be. No
-// allowed phase is behind it, so a mixture that has one beyond it is beyond it too. The alloy
-// isn't.
-fn wall_beside(
-  wanted: [Size],
-  allowed: [Size],
-  phases: [Phase],
-  alloy: [Integer],
-) -> List<Integer>? {
-  claim if result is some(wall) {
-    wall.size == alloy.size and dot_value(wall, alloy) <= 0 and every at, phase in phases {
-      not is_among(at, allowed) or dot_value(wall, phase.atoms) >= 0
-    }
-  }
-
-  potentials = simplex.wall_against(wanted, allowed, phases, alloy).potentials
-  if potentials.size != alloy.size or dot(potentials, alloy).sign() > 0 { return none }
-  if allowed.any(at => dot(potentials, phases[at].atoms).sign() < 0) { return none }
-  potentials
 }

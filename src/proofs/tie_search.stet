@@ -1,5 +1,5 @@
 // Why trying each independent set of the phases on the plane finds every tie.
-part of equilibrium
+part of tie_search
 
 // The recipe has all of the basis's phases, and its others are among the candidates.
 spec fn is_completion(
