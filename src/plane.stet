@@ -106,7 +106,19 @@ pub fn Plane.confirms(self, phases: [Phase], mixtures: [Mixture], alloy: [Intege
   true
 }
 
-// Returns true if the plane is upright, with no phase on its far side.
+// Where a composition is in relation to a wall. No mixture is beyond it unless one of its phases
+// is, and the same goes for behind.
+pub type Side = behind | on | beyond
+
+pub fn Plane.side_of(self, atoms: [Integer]) -> Side {
+  claim (result == :behind) == (dot_value(@potentials, atoms) < 0)
+  claim (result == :beyond) == (dot_value(@potentials, atoms) > 0)
+
+  sign = dot(@potentials, atoms).sign()
+  if sign < 0 { :behind } else if sign == 0 { :on } else { :beyond }
+}
+
+// Returns true if the plane is upright, with no phase beyond it.
 pub fn Plane.is_wall(self, phases: [Phase]) -> Bool {
   claim if result { @scale.value() == 0 and is_floor(self, phases) }
 
@@ -120,8 +132,7 @@ pub fn Plane.rules_out(self, phases: [Phase], alloy: [Integer]) -> Bool {
   }
 
   if @potentials.size != alloy.size or not @is_wall(phases) { return false }
-  beyond = dot(@potentials, alloy)
-  if beyond.negative or beyond.is_zero() { return false }
+  if @side_of(alloy) != :beyond { return false }
   prove every mixture: Mixture { not makes(phases, mixture, alloy) } by {
     mixture_is_above(self, phases, mixture, alloy)
   }

@@ -12,7 +12,7 @@ pub fn search(phases: [Phase], alloy: [Integer]) -> Finding {
   // Start from loose atoms, and move as many as possible into phases.
   var basis = Basis.empty(alloy.size)
   wall = descend(edit basis, phases, alloy, loose_atom_wall)
-  if not dot(wall.potentials, alloy).is_zero() { return :wall(wall) }
+  if wall.side_of(alloy) != :on { return :wall(wall) }
 
   // No phase has a part in a slot that's still empty after this, so no atom comes loose again.
   for at, phase in phases {
@@ -56,7 +56,7 @@ pub fn key_phases(
     var basis = Basis.empty(alloy.size)
     wall = descend(edit basis, (left + given).map(at => phases[at]), alloy, loose_atom_wall)
     used = basis.slots.filter_map(held => left.get(try held))
-    if used.is_empty() or not dot(wall.potentials, alloy).is_zero() { return taken }
+    if used.is_empty() or wall.side_of(alloy) != :on { return taken }
     taken.extend(used)
   }
 }

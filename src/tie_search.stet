@@ -2,7 +2,7 @@
 import big { Integer }
 import ./basis { Basis, empty_is_right, own_phases_suffice, parts_add_up, put_keeps_right }
 import ./mixture { Mixture, Phase, are_compositions, value_at }
-import ./plane { Plane, dot, dot_value, height }
+import ./plane { Plane, dot_value, height }
 import ./recipe { Recipe, item, recipe_of, units_by_phase, values }
 import ./simplex
 import ./ties { has_no_empty_part, has_same_proportions, is_blend, is_listed, is_reaction_in }
@@ -54,21 +54,21 @@ fn usable(candidates: [Size], phases: [Phase], alloy: [Integer]) -> List<Size> {
   }
 
   if not has_many_sets(alloy.size, candidates) { return candidates }
-  potentials = wall_beside(candidates, candidates, phases, alloy) else return candidates
+  wall = checked_wall(candidates, candidates, phases, alloy) else return candidates
   var on_wall = List<Size>()
   for done, at in candidates {
     invariant every each in candidates[..done] {
-      dot_value(potentials, phases[each].atoms) != 0 or is_among(each, on_wall)
+      dot_value(wall.potentials, phases[each].atoms) != 0 or is_among(each, on_wall)
     }
 
-    if dot(potentials, phases[at].atoms).is_zero() { on_wall.push(at) }
+    if wall.side_of(phases[at].atoms) == :on { on_wall.push(at) }
   }
 
   prove every made: Recipe {
     if is_made_from(made, candidates, phases, alloy) { is_made_from(made, on_wall, phases, alloy) }
   } by {
     if is_made_from(made, candidates, phases, alloy) {
-      plane.no_phase_is_beyond(potentials, phases, alloy, made)
+      plane.no_phase_is_beyond(wall, phases, alloy, made)
     }
   }
 
@@ -166,37 +166,36 @@ fn is_dead_end(basis: Basis, candidates: [Size], phases: [Phase], alloy: [Intege
   }
 
   needed = basis.slots.filter_map(held => held)
-  potentials = wall_beside(needed, needed + candidates, phases, alloy) else return false
-  if not needed.any(at => dot(potentials, phases[at].atoms).sign() > 0) { return false }
+  wall = checked_wall(needed, needed + candidates, phases, alloy) else return false
+  if not needed.any(at => wall.side_of(phases[at].atoms) == :beyond) { return false }
 
   // Every completion would have this phase, which is beyond the wall.
-  prove any at, phase in phases { basis.holds(at) and dot_value(potentials, phase.atoms) > 0 }
+  prove any at, phase in phases {
+    basis.holds(at) and dot_value(wall.potentials, phase.atoms) > 0
+  }
+
   prove every made: Recipe { not is_completion(made, basis, candidates, phases, alloy) } by {
     if is_completion(made, basis, candidates, phases, alloy) {
-      plane.no_phase_is_beyond(potentials, phases, alloy, made)
+      plane.no_phase_is_beyond(wall, phases, alloy, made)
     }
   }
 
   true
 }
 
-// Returns the potentials of a wall, with one of the wanted phases beyond it if that can be. No
-// allowed phase is behind it, so a mixture that has one beyond it is beyond it too. The alloy
-// isn't.
-fn wall_beside(
-  wanted: [Size],
-  allowed: [Size],
-  phases: [Phase],
-  alloy: [Integer],
-) -> List<Integer>? {
+// Returns `simplex.wall_against`, if no allowed phase is behind it and the alloy isn't beyond it.
+// Then no mixture of the allowed phases can make the alloy and have one that's beyond it.
+fn checked_wall(needed: [Size], allowed: [Size], phases: [Phase], alloy: [Integer]) -> Plane? {
   claim if result is some(wall) {
-    wall.size == alloy.size and dot_value(wall, alloy) <= 0 and every at, phase in phases {
-      not is_among(at, allowed) or dot_value(wall, phase.atoms) >= 0
-    }
+    wall.potentials.size == alloy.size
+      and dot_value(wall.potentials, alloy) <= 0
+      and every at, phase in phases {
+        not is_among(at, allowed) or dot_value(wall.potentials, phase.atoms) >= 0
+      }
   }
 
-  potentials = simplex.wall_against(wanted, allowed, phases, alloy).potentials
-  if potentials.size != alloy.size or dot(potentials, alloy).sign() > 0 { return none }
-  if allowed.any(at => dot(potentials, phases[at].atoms).sign() < 0) { return none }
-  potentials
+  wall = simplex.wall_against(needed, allowed, phases, alloy)
+  if wall.potentials.size != alloy.size or wall.side_of(alloy) == :beyond { return none }
+  if allowed.any(at => wall.side_of(phases[at].atoms) == :behind) { return none }
+  wall
 }

@@ -202,18 +202,18 @@ pub proof fn nothing_is_beyond(wall: Plane, phases: [Phase], alloy: [Int]) {
 
 // If an alloy isn't beyond a wall, and a recipe for it has no phase behind that, it has none
 // beyond.
-pub proof fn no_phase_is_beyond(
-  factors: [Integer],
-  phases: [Phase],
-  alloy: [Integer],
-  made: Recipe,
-) {
-  require made.makes(phases, values(alloy)), factors.size == alloy.size
-  require dot_value(factors, alloy) <= 0
-  require every at, phase in phases { not made.has(at) or dot_value(factors, phase.atoms) >= 0 }
-  claim every at, phase in phases { not made.has(at) or dot_value(factors, phase.atoms) == 0 }
+pub proof fn no_phase_is_beyond(wall: Plane, phases: [Phase], alloy: [Integer], made: Recipe) {
+  require made.makes(phases, values(alloy)), wall.potentials.size == alloy.size
+  require dot_value(wall.potentials, alloy) <= 0
+  require every at, phase in phases {
+    not made.has(at) or dot_value(wall.potentials, phase.atoms) >= 0
+  }
 
-  dot_is_sum_product(factors, alloy)
-  products_add_up(phases, factors, made, values(alloy))
-  recipe.no_term_exceeds(made.units, products(phases, factors))
+  claim every at, phase in phases {
+    not made.has(at) or dot_value(wall.potentials, phase.atoms) == 0
+  }
+
+  dot_is_sum_product(wall.potentials, alloy)
+  products_add_up(phases, wall.potentials, made, values(alloy))
+  recipe.no_term_exceeds(made.units, products(phases, wall.potentials))
 }
