@@ -114,8 +114,8 @@ pub fn Plane.side_of(self, atoms: [Integer]) -> Side {
   claim (result == :behind) == (dot_value(@potentials, atoms) < 0)
   claim (result == :beyond) == (dot_value(@potentials, atoms) > 0)
 
-  sign = dot(@potentials, atoms).sign()
-  if sign < 0 { :behind } else if sign == 0 { :on } else { :beyond }
+  distance = dot(@potentials, atoms)
+  if distance.is_zero() { :on } else if distance.negative { :behind } else { :beyond }
 }
 
 // Returns true if the plane is upright, with no phase beyond it.

@@ -1,4 +1,15 @@
 // Finds every mixture that makes an alloy from the phases on a plane.
+//
+// `completions` builds up each set of the candidates, a phase at a time. That alone is right, but
+// slow if many phases tie, so there are two kinds of shortcut. One prunes what a wall shows can't
+// make the alloy. The other tries first the phases that most blends rely on, since little can be
+// pruned while those are still to come. Each is taken before the search, and again at every step:
+//
+//                           prunes          tries first
+//   `starting_candidates`   `usable`        the pure elements
+//   `next_candidates`       `is_dead_end`   `simplex.key_phases`
+//
+// Those two functions claim that no mixture is lost, so a shortcut changes only the time.
 import big { Integer }
 import ./basis { Basis, empty_is_right, own_phases_suffice, parts_add_up, put_keeps_right }
 import ./mixture { Mixture, Phase, are_compositions, value_at }
@@ -9,6 +20,7 @@ import ./ties { has_no_empty_part, has_same_proportions, is_blend, is_listed, is
 
 part proofs/tie_search
 
+// Returns those that aren't blends of others, in the table's order.
 pub fn mixtures_on(plane: Plane, phases: [Phase], alloy: [Integer]) -> List<Mixture> {
   proved require are_compositions(phases, alloy.size)
   claim every mixture in result { has_no_empty_part(mixture) }
@@ -33,46 +45,13 @@ pub fn mixtures_on(plane: Plane, phases: [Phase], alloy: [Integer]) -> List<Mixt
     lowest_is_completion(plane, empty, candidates, phases, alloy, made)
   }
 
-  // A pure element can complete nearly any blend, so few sets are dead ends until it's been tried.
-  ordered = usable(candidates, phases, alloy).sorted_by(at => not phases[at].is_pure())
-  var mixtures = completions(empty, ordered, phases, alloy)
+  var mixtures = completions(empty, starting_candidates(candidates, phases, alloy), phases, alloy)
   mixtures.sort_by(mixture => mixture.parts.map(part => part.phase))
   mixtures
 }
 
 fn has_elements_of(alloy: [Integer], phase: Phase) -> Bool {
   every element, count in phase.atoms { count.is_zero() or not alloy[element].is_zero() }
-}
-
-// Leaves out candidates that no mixture of them has. If several planes fit under the alloy, each
-// may touch many such phases, and which plane is found depends on the order of the rows.
-fn usable(candidates: [Size], phases: [Phase], alloy: [Integer]) -> List<Size> {
-  proved require every phase in candidates { phase < phases.size }
-  claim every phase in result { phase < phases.size }
-  claim every made: Recipe {
-    if is_made_from(made, candidates, phases, alloy) { is_made_from(made, result, phases, alloy) }
-  }
-
-  if not has_many_sets(alloy.size, candidates) { return candidates }
-  wall = checked_wall(candidates, candidates, phases, alloy) else return candidates
-  var on_wall = List<Size>()
-  for done, at in candidates {
-    invariant every each in candidates[..done] {
-      dot_value(wall.potentials, phases[each].atoms) != 0 or is_among(each, on_wall)
-    }
-
-    if wall.side_of(phases[at].atoms) == :on { on_wall.push(at) }
-  }
-
-  prove every made: Recipe {
-    if is_made_from(made, candidates, phases, alloy) { is_made_from(made, on_wall, phases, alloy) }
-  } by {
-    if is_made_from(made, candidates, phases, alloy) {
-      plane.no_phase_is_beyond(wall, phases, alloy, made)
-    }
-  }
-
-  if on_wall.size < candidates.size { usable(on_wall, phases, alloy) } else { on_wall }
 }
 
 // Returns each way to make the alloy from all of the basis's phases and some of the candidates. A
@@ -106,13 +85,7 @@ fn completions(
     return if mixture.parts.all(part => part.units.sign() > 0) { [mixture] } else { [] }
   }
 
-  // Without this, every set of the candidates would be tried, however few of them make the alloy.
-  if has_many_sets(basis.empty_slot_count(), candidates)
-      and is_dead_end(basis, candidates, phases, alloy) {
-    return []
-  }
-
-  ordered = in_search_order(basis, candidates, phases, alloy)
+  ordered = next_candidates(basis, candidates, phases, alloy)
   var mixtures = List<Mixture>()
   for at, phase in ordered {
     // Whatever hasn't been found yet needs none of the candidates that have been tried.
@@ -136,34 +109,78 @@ fn completions(
   mixtures
 }
 
-// Puts first the phases that the mixtures rely on, such as a pure element that the alloy is rich
-// in. While those are still to come, nearly any set can be part of a blend, so it isn't a dead end.
-fn in_search_order(
+// Returns the candidates that are worth a search, in the order to try them.
+fn starting_candidates(candidates: [Size], phases: [Phase], alloy: [Integer]) -> List<Size> {
+  proved require every phase in candidates { phase < phases.size }
+  claim every phase in result { phase < phases.size }
+  claim make_as_much(result, candidates, phases, alloy)
+
+  // A pure element can complete nearly any blend, even if no few phases are key to them all.
+  usable(candidates, phases, alloy).sorted_by(at => not phases[at].is_pure())
+}
+
+// Returns the candidates that are worth adding to the basis, in the order to try them.
+fn next_candidates(
   basis: Basis,
   candidates: [Size],
   phases: [Phase],
   alloy: [Integer],
 ) -> List<Size> {
+  proved require basis.is_right(phases)
   claim is_permutation(result, candidates)
+    or (result.size == 0 and has_no_completion(basis, candidates, phases, alloy))
 
-  // The order only matters if the next step looks for dead ends.
-  if not has_many_sets(basis.empty_slot_count() - 1, candidates) { return candidates }
+  empty_slots = basis.empty_slot_count()
+  if has_many_sets(empty_slots, candidates) and is_dead_end(basis, candidates, phases, alloy) {
+    return []
+  }
+
+  // The order only matters if the step after this one looks for dead ends.
+  if not has_many_sets(empty_slots - 1, candidates) { return candidates }
   key_phases = simplex.key_phases(basis.slots.filter_map(held => held), candidates, phases, alloy)
   candidates.sorted_by(at => not key_phases.has(at))
 }
 
-// With one slot to fill, or few candidates, trying them all is quicker than looking for a dead end.
+// `usable`, `is_dead_end` and `simplex.key_phases` each run the simplex method, and only if this is
+// true. With one slot to fill, or few candidates, it's quicker to try them all.
 fn has_many_sets(empty_slots: Int, candidates: [Size]) -> Bool {
   empty_slots > 1 and candidates.size > 8
+}
+
+// Leaves out candidates that no mixture of them has. If several planes fit under the alloy, each
+// may touch many such phases, and which plane is found depends on the order of the rows.
+fn usable(candidates: [Size], phases: [Phase], alloy: [Integer]) -> List<Size> {
+  proved require every phase in candidates { phase < phases.size }
+  claim every phase in result { phase < phases.size }
+  claim make_as_much(result, candidates, phases, alloy)
+
+  if not has_many_sets(alloy.size, candidates) { return candidates }
+  wall = checked_wall(candidates, candidates, phases, alloy) else return candidates
+  var on_wall = List<Size>()
+  for done, at in candidates {
+    invariant every each in candidates[..done] {
+      dot_value(wall.potentials, phases[each].atoms) != 0 or is_among(each, on_wall)
+    }
+
+    if wall.side_of(phases[at].atoms) == :on { on_wall.push(at) }
+  }
+
+  prove every made: Recipe {
+    if is_made_from(made, candidates, phases, alloy) { is_made_from(made, on_wall, phases, alloy) }
+  } by {
+    if is_made_from(made, candidates, phases, alloy) {
+      plane.no_phase_is_beyond(wall, phases, alloy, made)
+    }
+  }
+
+  if on_wall.size < candidates.size { usable(on_wall, phases, alloy) } else { on_wall }
 }
 
 // Returns true if the alloy can't be made from all of the basis's phases and some of the
 // candidates.
 fn is_dead_end(basis: Basis, candidates: [Size], phases: [Phase], alloy: [Integer]) -> Bool {
   proved require basis.is_right(phases)
-  claim if result {
-    every made: Recipe { not is_completion(made, basis, candidates, phases, alloy) }
-  }
+  claim if result { has_no_completion(basis, candidates, phases, alloy) }
 
   needed = basis.slots.filter_map(held => held)
   wall = checked_wall(needed, needed + candidates, phases, alloy) else return false

@@ -18,9 +18,25 @@ spec fn is_completion(
   }
 }
 
+spec fn has_no_completion(
+  basis: Basis,
+  candidates: [Size],
+  phases: [Phase],
+  alloy: [Integer],
+) -> Bool {
+  every made: Recipe { not is_completion(made, basis, candidates, phases, alloy) }
+}
+
 spec fn is_made_from(made: Recipe, allowed: [Size], phases: [Phase], alloy: [Integer]) -> Bool {
   made.makes(phases, values(alloy))
     and every phase in 0..phases.size { not made.has(phase) or is_among(phase, allowed) }
+}
+
+// Each way to make the alloy from the candidates has only those that were kept.
+spec fn make_as_much(kept: [Size], candidates: [Size], phases: [Phase], alloy: [Integer]) -> Bool {
+  every made: Recipe {
+    if is_made_from(made, candidates, phases, alloy) { is_made_from(made, kept, phases, alloy) }
+  }
 }
 
 spec fn is_among(phase: Int, candidates: [Size]) -> Bool {
