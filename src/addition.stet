@@ -1,13 +1,13 @@
 // Follows an alloy as one element is added, and solves for the points where its phases change.
 import big { Integer }
 import ./basis { Basis }
-import ./equilibrium { settle }
+import ./equilibrium { settle, settles_into }
 import ./fraction { Fraction }
 import ./mixture { Atoms, Mixture, Phase, are_compositions, total, total_value, value_at }
-import ./plane { dot, is_lowest, is_out_of_reach }
-import ./recipe { Recipe, item, nothing_makes, recipe_of, values }
+import ./plane { dot }
+import ./recipe { Recipe, item, recipe_of, values }
 import ./segment { Between }
-import ./ties { can_be_made_from, describes, lists_every_tie }
+import ./ties { can_be_made_from, describes }
 
 part proofs/addition
 
@@ -92,9 +92,7 @@ pub spec fn Stage.has(self, share: Fraction) -> Bool {
 }
 
 pub spec fn is_settled(stage: Stage, phases: [Phase]) -> Bool {
-  if stage.mixtures.size == 0 { return is_out_of_reach(phases, stage.alloy) }
-  every mixture in stage.mixtures { is_lowest(phases, mixture, stage.alloy) }
-    and lists_every_tie(phases, stage.mixtures, values(stage.alloy))
+  settles_into(phases, stage.mixtures, stage.alloy)
 }
 
 // The stage's alloy is the one at a share that's in it, and its mixtures hold at all such shares.

@@ -53,12 +53,7 @@ pub data Ranges { free: List<Interval>, uncertain: List<Interval> }
 pub fn ranges(followed: ProofOnly<Addition>, phases: [Phase], stages: [Stage]) -> Ranges {
   proved require followed.is_traced_by(stages, phases)
 
-  // No brittle phase can form anywhere in a free range.
-  claim every share: Fraction {
-    if is_in(result.free, share) { not can_be_brittle(phases, followed.atoms_at(share)) }
-  }
-
-  // The ranges have every share that they should, and no other.
+  // No brittle phase can form anywhere in a free range, and no share that's free is left out.
   claim every share: Fraction {
     is_in(result.free, share)
       == (followed.has(share)

@@ -1,7 +1,7 @@
 // What an alloy settles into.
 import big { Integer }
-import ./mixture { Mixture, Phase, has_compositions }
-import ./plane { Plane, is_lowest, is_out_of_reach }
+import ./mixture { Mixture, Phase, has_compositions, makes }
+import ./plane { Plane }
 import ./recipe { nothing_makes, recipe_of, values }
 import ./simplex
 import ./tie_search
@@ -14,17 +14,19 @@ pub type Equilibrium =
   // No mixture has the alloy's composition.
   | out_of_reach(wall: Plane)
 
+// This is the promise about any one alloy. The mixtures hold exactly its atoms, and are its lowest,
+// with every tie. If there are none, nothing makes it.
+pub spec fn settles_into(phases: [Phase], mixtures: [Mixture], alloy: [Integer]) -> Bool {
+  if mixtures.size == 0 { return nothing_makes(phases, values(alloy)) }
+  every mixture in mixtures { makes(phases, mixture, alloy) }
+    and lists_every_tie(phases, mixtures, values(alloy))
+}
+
 pub fn settle(phases: [Phase], alloy: [Integer]) -> Equilibrium {
   require has_compositions(phases, alloy.size)
   claim match result {
-    :settled(mixtures) => mixtures.size > 0
-      and every mixture in mixtures { is_lowest(phases, mixture, alloy) }
-    :out_of_reach(_) => is_out_of_reach(phases, alloy)
-  }
-
-  claim match result {
-    :settled(mixtures) => lists_every_tie(phases, mixtures, values(alloy))
-    :out_of_reach(_) => nothing_makes(phases, values(alloy))
+    :settled(mixtures) => mixtures.size > 0 and settles_into(phases, mixtures, alloy)
+    :out_of_reach(_) => settles_into(phases, [], alloy)
   }
 
   match simplex.search(phases, alloy) {

@@ -3,7 +3,7 @@
 // If no phase is below a plane, then no mixture is either. So a mixture of phases that are on the
 // plane has the lowest energy. This is the metallurgist's common tangent.
 import big { Integer }
-import ./mixture { Mixture, Part, Phase, atoms_in, energy_in, makes, unit_atoms, value_at }
+import ./mixture { Mixture, Phase, energy_in, makes, unit_atoms, value_at }
 import ./recipe { Recipe, contents, energies, item, nothing_makes, recipe_of, values, sum_product }
 
 part proofs/plane
@@ -11,23 +11,6 @@ part proofs/plane
 // One atom of an element has the energy `potentials[element] / scale` on the plane. If `scale` is
 // 0, the plane is upright: a wall between compositions, whatever their energy.
 pub data Plane { potentials: List<Integer>, scale: Integer }
-
-// Compares two mixtures of the same alloy, batch for batch.
-pub spec fn has_less_energy(phases: [Phase], mixture: Mixture, other: Mixture) -> Bool {
-  energy_in(phases, mixture.parts) * other.batches.value()
-    < energy_in(phases, other.parts) * mixture.batches.value()
-}
-
-// The mixture makes the alloy, and none that does has less energy.
-pub spec fn is_lowest(phases: [Phase], mixture: Mixture, alloy: [Integer]) -> Bool {
-  makes(phases, mixture, alloy) and every other: Mixture {
-    if makes(phases, other, alloy) { not has_less_energy(phases, other, mixture) }
-  }
-}
-
-pub spec fn is_out_of_reach(phases: [Phase], alloy: [Integer]) -> Bool {
-  every mixture: Mixture { not makes(phases, mixture, alloy) }
-}
 
 pub spec fn dot_value(factors: [Integer], counts: [Integer]) -> Int {
   range_list(0, factors.size).sum(at => value_at(factors, at) * value_at(counts, at))
@@ -81,11 +64,9 @@ pub spec fn Plane.touches(self, phases: [Phase], made: Recipe, alloy: [Int]) -> 
 // Returns true if the plane shows that each of the mixtures is a lowest one for the alloy.
 pub fn Plane.confirms(self, phases: [Phase], mixtures: [Mixture], alloy: [Integer]) -> Bool {
   claim if result {
-    every mixture in mixtures { is_lowest(phases, mixture, alloy) }
-  }
-
-  claim if result {
-    every mixture in mixtures { @touches(phases, recipe_of(phases, mixture), values(alloy)) }
+    every mixture in mixtures {
+      makes(phases, mixture, alloy) and @touches(phases, recipe_of(phases, mixture), values(alloy))
+    }
   }
 
   if @potentials.size != alloy.size or @scale.negative or @scale.is_zero() { return false }
@@ -94,12 +75,6 @@ pub fn Plane.confirms(self, phases: [Phase], mixtures: [Mixture], alloy: [Intege
     if not mixture.is_balanced(phases, alloy) { return false }
     on_plane = mixture.batches.mul(dot(@potentials, alloy))
     if @scale.mul(mixture.energy(phases)).compare(on_plane) != 0 { return false }
-    prove every other: Mixture {
-      if makes(phases, other, alloy) { not has_less_energy(phases, other, mixture) }
-    } by {
-      none_is_lower(self, phases, mixture, other, alloy)
-    }
-
     proof mixture_touches(self, phases, mixture, alloy)
   }
 
@@ -127,16 +102,10 @@ pub fn Plane.is_wall(self, phases: [Phase]) -> Bool {
 
 // Returns true if the plane is a wall that has the alloy on one side and no phase on that side.
 pub fn Plane.rules_out(self, phases: [Phase], alloy: [Integer]) -> Bool {
-  claim if result {
-    is_out_of_reach(phases, alloy) and nothing_makes(phases, values(alloy))
-  }
+  claim if result { nothing_makes(phases, values(alloy)) }
 
   if @potentials.size != alloy.size or not @is_wall(phases) { return false }
   if @side_of(alloy) != :beyond { return false }
-  prove every mixture: Mixture { not makes(phases, mixture, alloy) } by {
-    mixture_is_above(self, phases, mixture, alloy)
-  }
-
   proof dot_is_sum_product(@potentials, alloy)
   proof nothing_is_beyond(self, phases, values(alloy))
 

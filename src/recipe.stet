@@ -1,7 +1,11 @@
 // Mixtures as claims speak of them. None of this is built into the program.
 //
 // A Mixture is one that the program has worked out. A Recipe is any that nature could make, with
-// numbers of any size, so proofs can add and subtract them.
+// numbers of any size, so proofs can add and subtract them. So "lowest" and "can't be made" are
+// defined over recipes, which covers every Mixture too (see `mixture_is_recipe`).
+//
+// Only "makes" has both forms. `mixture.makes` is also claimed of an answer, since that's reported
+// part by part, and `recipe_of` would hide a part that names no phase of the table.
 import big { Integer }
 import ./mixture { Mixture, Part, Phase, atoms_in, energy_in, makes, value_at }
 

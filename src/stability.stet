@@ -62,6 +62,19 @@ pub fn judge(phases: [Phase], at: Size) -> Verdict {
   phase = phases[at]
   :settled(lowest) = settle(phases, phase.atoms) else panic("a phase makes its own composition")
 
+  // A verdict speaks of mixtures, and what's lowest of all recipes is lowest of those too.
+  prove every mixture in lowest {
+    every other: Mixture {
+      if makes(phases, other, phase.atoms) {
+        energy_in(phases, mixture.parts) * other.batches.value()
+          <= energy_in(phases, other.parts) * mixture.batches.value()
+      }
+    }
+  } by {
+    recipe.mixture_is_recipe(phases, mixture, phase.atoms)
+    recipe.mixture_is_recipe(phases, other, phase.atoms)
+  }
+
   if lowest[0].energy(phases).compare(lowest[0].batches.mul(phase.energy)) < 0 {
     return :unstable(lowest)
   }

@@ -39,22 +39,11 @@ proof fn alloys_mix(
   }
 }
 
-// What `settle` claims of a stage's mixtures.
-spec fn has_every_tie(stage: Stage, phases: [Phase]) -> Bool {
-  are_compositions(phases, stage.alloy.size)
-    and if stage.mixtures.size == 0 {
-      nothing_makes(phases, values(stage.alloy))
-    } else {
-      lists_every_tie(phases, stage.mixtures, values(stage.alloy))
-    }
-}
-
 // No claim says that fractions are in lowest terms, so a point's share may be spelled in other
 // ways.
 proof fn point_holds(addition: Addition, stage: Stage, phases: [Phase]) {
-  require stage.is_point(),
-    values(stage.alloy) == addition.atoms_at(stage.from),
-    has_every_tie(stage, phases)
+  require stage.is_point(), values(stage.alloy) == addition.atoms_at(stage.from)
+  require are_compositions(phases, stage.alloy.size), is_settled(stage, phases)
   claim addition.passes_through(stage, phases)
 
   prove every share: Fraction {
@@ -109,7 +98,7 @@ proof fn range_holds(addition: Addition, stage: Stage, phases: [Phase], sampled:
   require stage.from.gap_to(stage.to) > 0,
     stage.has(sampled),
     values(stage.alloy) == addition.atoms_at(sampled)
-  require has_every_tie(stage, phases)
+  require are_compositions(phases, stage.alloy.size), is_settled(stage, phases)
   require segment.reach_across(
     stage.mixtures,
     phases,
