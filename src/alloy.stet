@@ -1,9 +1,9 @@
 // The alloy that the user asks about, with the part of the table that it can form.
 import ./addition { Addition }
-import ./brittleness { Ranges }
 import ./fraction { Fraction }
 import ./mass_table { MassTable }
-import ./mixture { Atoms, Mixture, Phase }
+import ./measure { Measure }
+import ./mixture { Atoms, Phase }
 import ./phase_table { PhaseTable }
 import ./recipe { item }
 import ./weight { Masses }
@@ -15,44 +15,7 @@ pub data Alloy {
   atoms: Atoms,
   phases: List<Phase>,
   addition: Addition?,
-  masses: Masses?,  // If it has these, it was given by weight, and is reported by weight.
-}
-
-pub fn Alloy.reported_proportions(self, mixture: Mixture) -> List<Fraction> {
-  masses = @masses else return mixture.proportions(@phases)
-  masses.proportions(mixture, @phases)
-}
-
-// How much of the element is in these atoms, as the report measures it.
-pub spec fn Alloy.reported_amount(self, element: Int, atoms: [Int]) -> Int {
-  masses = @masses else return item(atoms, element)
-  masses.weight_of(element, atoms)
-}
-
-// The report gives this share of the atoms as `reported`.
-pub spec fn Alloy.reports_as(
-  self,
-  addition: Addition,
-  by_atoms: Fraction,
-  reported: Fraction,
-) -> Bool {
-  masses = @masses else return reported == by_atoms
-  masses.are_same_point(addition, by_atoms, reported)
-}
-
-pub fn Alloy.reported_share(self, addition: Addition, by_atoms: Fraction) -> Fraction {
-  masses = @masses else return by_atoms
-  masses.added_share(addition, by_atoms)
-}
-
-pub fn Alloy.share_by_atoms(self, addition: Addition, reported: Fraction) -> Fraction {
-  masses = @masses else return reported
-  masses.share_by_atoms(addition, reported)
-}
-
-pub fn Alloy.reported_ranges(self, addition: Addition, by_atoms: Ranges) -> Ranges {
-  masses = @masses else return by_atoms
-  masses.ranges(addition, by_atoms)
+  measure: Measure,  // It was given in this, and is reported in this.
 }
 
 pub data BadAlloy { problem: Text }
@@ -73,16 +36,19 @@ pub fn parse(
   }
 
   system = table.restricted_to(amounts.keys())
-  masses = known_masses.map(known => find_masses(known, system.elements))
-  parts = fraction.clear_denominators(amounts.values())
-  atoms = masses?.atoms_for(parts) else parts
+  measure: Measure = match known_masses {
+    some(known) => :weight(find_masses(known, system.elements))
+    none => :atoms
+  }
+
+  atoms = measure.atoms_for(fraction.clear_denominators(amounts.values()))
   var addition: Addition? = none
   if added_name is some(name) {
     addition = Addition.of(atoms, find_element(system, name))
       else fail BadAlloy { problem: "the alloy is already pure {name}" }
   }
 
-  Alloy { elements: system.elements, atoms, phases: system.phases, addition, masses }
+  Alloy { elements: system.elements, atoms, phases: system.phases, addition, measure }
 }
 
 // Returns the amounts by each element's position in the table.

@@ -87,7 +87,7 @@ fn work_out(options: Options) -> Answer {
     element = asked.elements[addition.element]
     sections.push(report.stages_of_addition(asked, addition, stages))
     ranges = brittleness.ranges(proof_only(addition), asked.phases, stages)
-    sections.push(report.free_ranges(asked.reported_ranges(addition, ranges), element))
+    sections.push(report.free_ranges(asked.measure.ranges(addition, ranges), element))
     if decimals is some(places) {
       limits = specification.limits(asked, addition, ranges, places)
       sections.push(report.free_limits(asked, addition, limits, places))

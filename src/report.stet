@@ -2,20 +2,18 @@
 import ./addition { Addition, Stage, changes_at }
 import ./alloy { Alloy }
 import ./brittleness { Interval, Ranges }
-import ./fraction { Fraction }
-import ./mixture { Mixture, Phase, shares }
+import ./measure { Measure }
+import ./mixture { Mixture, Phase }
 import ./phase_table { PhaseTable }
 import ./specification { Decimals, Limits, host_ratio }
 import ./stability { judge }
 import ./weighing { Weighing }
 
 pub fn heading(alloy: Alloy, table: PhaseTable) -> Text {
-  by_atoms = composition(alloy.elements, shares(alloy.atoms))
-  var text = if alloy.masses is some(masses) {
-    by_weight = composition(alloy.elements, masses.shares(alloy.atoms))
-    "Alloy: {by_weight}. All proportions are by weight.\nBy atoms: {by_atoms}."
-  } else {
-    "Alloy: {by_atoms}. All proportions are by atoms."
+  measure = alloy.measure
+  var text = "Alloy: {composition(alloy, measure)}. All proportions are by {measure.word()}."
+  if measure.converted_to() is some(converted) {
+    text += "\nBy {converted.word()}: {composition(alloy, converted)}."
   }
 
   left_out = table.phases.size - alloy.phases.size
@@ -27,8 +25,9 @@ pub fn heading(alloy: Alloy, table: PhaseTable) -> Text {
   text
 }
 
-fn composition(elements: [Text], amounts: [Fraction]) -> Text {
-  List.filled_by(elements.size, at => "{elements[at]} {amounts[at].percent()}").join(", ")
+fn composition(alloy: Alloy, measure: Measure) -> Text {
+  shares = measure.shares(alloy.atoms)
+  List.filled_by(shares.size, at => "{alloy.elements[at]} {shares[at].percent()}").join(", ")
 }
 
 pub fn lowest_mixtures(alloy: Alloy, mixtures: [Mixture]) -> Text {
@@ -69,7 +68,7 @@ pub fn stages_of_addition(alloy: Alloy, addition: Addition, stages: [Stage]) -> 
   var lines: List<Text> = ["Adding {element}, while the other elements keep their ratio:"]
   for at, stage in stages {
     if stage.is_point() {
-      share = alloy.reported_share(addition, stage.from)
+      share = alloy.measure.added_share(addition, stage.from)
       lines.push("  At {element} {share.percent()}: {events(phases, stages, at).join(", ")}")
       lines.append(mixture_lines(alloy, stage.mixtures))
     } else {
@@ -141,8 +140,7 @@ fn condition(alloy: Alloy, addition: Addition) -> Text? {
   }
 
   if names.size == 1 { return none }
-  measure = if alloy.masses is none { "atoms" } else { "weight" }
-  "Only while {names.join(" : ")} is {numbers.join(" : ")} by {measure}."
+  "Only while {names.join(" : ")} is {numbers.join(" : ")} by {alloy.measure.word()}."
 }
 
 fn limit(steps: Int, decimals: Decimals) -> Text {
@@ -184,7 +182,7 @@ fn names_only(phases: [Phase], mixture: Mixture) -> Text {
 
 fn with_proportions(alloy: Alloy, mixture: Mixture) -> Text {
   var terms = List<Text>()
-  for at, proportion in alloy.reported_proportions(mixture) {
+  for at, proportion in alloy.measure.proportions(mixture, alloy.phases) {
     terms.push("{label(alloy.phases[mixture.parts[at].phase])} {proportion.percent()}")
   }
 

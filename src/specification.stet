@@ -7,8 +7,8 @@ import ./addition { Addition }
 import ./alloy { Alloy }
 import ./brittleness { Interval, Ranges, can_be_brittle, can_be_ductile, is_in }
 import ./fraction { Fraction }
-import ./mixture { shares, total_value, value_at }
-import ./recipe { item, values }
+import ./mixture { value_at }
+import ./recipe { values }
 
 part proofs/specification
 
@@ -41,8 +41,8 @@ spec fn have_ratio(alloy: Alloy, addition: Addition, atoms: [Int], ratio: [Integ
   every one in 0..atoms.size {
     every other in 0..atoms.size {
       if one != addition.element and other != addition.element {
-        alloy.reported_amount(one, atoms) * value_at(ratio, other)
-          == alloy.reported_amount(other, atoms) * value_at(ratio, one)
+        alloy.measure.amount_of(one, atoms) * value_at(ratio, other)
+          == alloy.measure.amount_of(other, atoms) * value_at(ratio, one)
       }
     }
   }
@@ -93,19 +93,19 @@ pub fn limits(
 
   // No brittle phase can form in anything that the foundry may deliver.
   claim every share: Fraction, reported: Fraction {
-    if alloy.reports_as(addition, share, reported)
+    if alloy.measure.are_same_point(addition, share, reported)
         and any line in result { line.allow(reported, 100 * 10.pow(decimals)) } {
       is_free_at(alloy, addition, share)
     }
   }
 
   scale = 100 * 10.pow(decimals)
-  free = alloy.reported_ranges(addition, ranges).free
+  free = alloy.measure.ranges(addition, ranges).free
   first = free.first() else return []
 
   // The ranges say nothing of shares before the addition's start, which a limit may be rounded to.
   lowest = Fraction.of_ints(nearest_step(first.from, scale), scale)
-  all_free = match addition.extended_to(alloy.share_by_atoms(addition, lowest)) {
+  all_free = match addition.extended_to(alloy.measure.share_by_atoms(addition, lowest)) {
     some(longer) => free_along(alloy, longer)
     none => free
   }
@@ -126,7 +126,7 @@ pub fn host_ratio(alloy: Alloy, addition: Addition) -> List<Integer> {
     have_ratio(alloy, addition, addition.atoms_at(share), result)
   }
 
-  host_shares = alloy.masses?.shares(addition.host) else shares(addition.host)
+  host_shares = alloy.measure.shares(addition.host)
   ratio = fraction.clear_denominators(host_shares)
   proof ratio_is_kept(alloy, addition, host_shares, ratio)
   ratio
@@ -134,13 +134,13 @@ pub fn host_ratio(alloy: Alloy, addition: Addition) -> List<Integer> {
 
 fn free_along(alloy: Alloy, addition: Addition) -> List<Interval> {
   claim every share: Fraction, reported: Fraction {
-    if alloy.reports_as(addition, share, reported) and is_in(result, reported) {
+    if alloy.measure.are_same_point(addition, share, reported) and is_in(result, reported) {
       is_free_at(alloy, addition, share)
     }
   }
 
   ranges = brittleness.ranges(proof_only(addition), alloy.phases, addition.stages(alloy.phases))
-  alloy.reported_ranges(addition, ranges).free
+  alloy.measure.ranges(addition, ranges).free
 }
 
 // Returns none if the range is too narrow for any limits.

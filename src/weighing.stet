@@ -55,10 +55,10 @@ pub spec fn TopUp.is_exact(self, weights: [Fraction]) -> Bool {
 
 // `stages` are those of the alloy's addition, if it has one.
 pub fn plan(melt: Fraction, alloy: Alloy, stages: [Stage]) -> Weighing {
-  claim alloy.masses is some(given) and make_melt(result.weights, melt, given, alloy.atoms)
+  claim alloy.measure is :weight(given) and make_melt(result.weights, melt, given, alloy.atoms)
   claim every top_up in result.top_ups { top_up.is_exact(result.weights) }
 
-  masses = alloy.masses else panic("a melt's alloy is given by weight")
+  :weight(masses) = alloy.measure else panic("a melt's alloy is given by weight")
   weights = starting_weights(melt, masses, alloy.atoms)
   addition = alloy.addition else return Weighing { melt, weights, top_ups: [] }
 

@@ -2,25 +2,20 @@
 part of specification
 
 spec fn host_amount(alloy: Alloy, addition: Addition, element: Int) -> Int {
-  alloy.reported_amount(element, values(addition.host))
-}
-
-spec fn whole_host(alloy: Alloy, addition: Addition) -> Int {
-  masses = alloy.masses else return total_value(addition.host)
-  masses.whole_weight(values(addition.host))
+  alloy.measure.amount_of(element, values(addition.host))
 }
 
 proof fn ratio_is_kept(alloy: Alloy, addition: Addition, shares: [Fraction], ratio: [Integer]) {
   require shares.size == addition.host.size, fraction.are_in_same_ratio(shares, ratio)
-  require if alloy.masses is some(masses) { masses.per_atom.size == addition.host.size }
+  require alloy.measure.covers(addition.host.size)
   require every at, share in shares {
-    share.is_ratio(host_amount(alloy, addition, at), whole_host(alloy, addition))
+    share.is_ratio(host_amount(alloy, addition, at), alloy.measure.whole_amount(addition.host))
   }
 
   claim every at, number in ratio { number.value().sign() == value_at(addition.host, at).sign() }
   claim every share: Fraction { have_ratio(alloy, addition, addition.atoms_at(share), ratio) }
 
-  prove whole_host(alloy, addition) >= 0
+  prove alloy.measure.whole_amount(addition.host) >= 0
   prove every at, number in ratio {
     number.value().sign() == value_at(addition.host, at).sign()
   } by {
@@ -34,13 +29,13 @@ proof fn ratio_is_kept(alloy: Alloy, addition: Addition, shares: [Fraction], rat
     prove every one in 0..atoms.size {
       every other in 0..atoms.size {
         if one != addition.element and other != addition.element {
-          alloy.reported_amount(one, atoms) * value_at(ratio, other)
-            == alloy.reported_amount(other, atoms) * value_at(ratio, one)
+          alloy.measure.amount_of(one, atoms) * value_at(ratio, other)
+            == alloy.measure.amount_of(other, atoms) * value_at(ratio, one)
         }
       }
     } by {
       (a, b) = (host_amount(alloy, addition, one), host_amount(alloy, addition, other))
-      counts_agree(shares, ratio, one, other, a, b, whole_host(alloy, addition))
+      counts_agree(shares, ratio, one, other, a, b, alloy.measure.whole_amount(addition.host))
       host_is_diluted(alloy, addition, share, one)
       host_is_diluted(alloy, addition, share, other)
     }
@@ -50,7 +45,7 @@ proof fn ratio_is_kept(alloy: Alloy, addition: Addition, shares: [Fraction], rat
 proof fn host_is_diluted(alloy: Alloy, addition: Addition, share: Fraction, element: Int) {
   require 0 <= element < addition.host.size
   claim element == addition.element
-    or alloy.reported_amount(element, addition.atoms_at(share))
+    or alloy.measure.amount_of(element, addition.atoms_at(share))
       == (share.denominator.value() - share.numerator.value())
         * host_amount(alloy, addition, element)
 }
