@@ -1,6 +1,6 @@
 // What to weigh out for a melt, and what to add to it to reach each point of an addition.
 import big { Integer }
-import ./addition { Stage }
+import ./addition { Addition, Stage }
 import ./alloy { Alloy }
 import ./fraction { Fraction }
 import ./recipe { item, values }
@@ -54,13 +54,13 @@ pub spec fn TopUp.is_exact(self, weights: [Fraction]) -> Bool {
 }
 
 // `stages` are those of the alloy's addition, if it has one.
-pub fn plan(melt: Fraction, alloy: Alloy, stages: [Stage]) -> Weighing {
+pub fn plan(melt: Fraction, alloy: Alloy, added: Addition?, stages: [Stage]) -> Weighing {
   claim alloy.measure is :weight(given) and make_melt(result.weights, melt, given, alloy.atoms)
   claim every top_up in result.top_ups { top_up.is_exact(result.weights) }
 
   :weight(masses) = alloy.measure else panic("a melt's alloy is given by weight")
   weights = starting_weights(melt, masses, alloy.atoms)
-  addition = alloy.addition else return Weighing { melt, weights, top_ups: [] }
+  addition = added else return Weighing { melt, weights, top_ups: [] }
 
   var top_ups = List<TopUp>()
   for stage in stages[1..stages.size - 1] {
