@@ -126,6 +126,13 @@ pub spec fn Addition.is_traced_by(self, stages: [Stage], phases: [Phase]) -> Boo
     and every stage in stages { is_settled(stage, phases) and @passes_through(stage, phases) }
 }
 
+// An addition that has been followed, with its stages.
+pub data Course { addition: Addition, stages: List<Stage> }
+
+pub fn Addition.follow(self, phases: [Phase]) -> Course {
+  Course { addition: self, stages: @stages(phases) }
+}
+
 // Returns points and the ranges between them in turn, from the starting alloy to the pure element.
 pub fn Addition.stages(self, phases: [Phase]) -> List<Stage> {
   claim @is_traced_by(result, phases)

@@ -2,12 +2,13 @@
 import cli
 import io
 import system
-import ./addition { Stage }
+import ./addition { Course }
+import ./alloy { Alloy }
 import ./brittleness
 import ./equilibrium { settle }
 import ./report
 import ./request { BadArgument, BadFile, Options, Request }
-import ./specification
+import ./specification { Decimals }
 import ./weighing
 
 table Exit     | code: u8 {
@@ -26,27 +27,35 @@ fn work_out(asked: Request) -> Answer {
     report.heading(alloy, asked.whole_table),
     report.lowest_mixtures(alloy, mixtures),
   ]
-  var stages = List<Stage>()
-  if asked.addition is some(addition) {
-    stages = addition.stages(alloy.phases)
-    element = alloy.elements[addition.element]
-    sections.push(report.stages_of_addition(alloy, addition, stages))
-    ranges = brittleness.ranges(proof_only(addition), alloy.phases, stages)
-    sections.push(report.free_ranges(alloy.measure.ranges(addition, ranges), element))
-    if asked.decimals is some(places) {
-      limits = specification.limits(alloy, addition, ranges, places)
-      sections.push(report.free_limits(alloy, addition, limits, places))
-    }
+  course = asked.addition?.follow(alloy.phases)
+  if course is some(followed) {
+    sections.append(addition_sections(alloy, followed, asked.decimals))
   }
 
   if asked.wants_verdicts { sections.push(report.verdicts(alloy)) }
-  if asked.melt is some(weight) {
-    sections.push(
-      report.to_weigh_out(weighing.plan(weight, alloy, asked.addition, stages), alloy.elements)
-    )
+  if asked.melt is some(melt) {
+    sections.push(report.to_weigh_out(weighing.plan(melt, alloy.atoms, course), alloy.elements))
   }
 
   Answer { sections, exit: if mixtures.is_empty() { :out_of_reach } else { :settled } }
+}
+
+fn addition_sections(alloy: Alloy, course: Course, decimals: Decimals?) -> List<Text> {
+  proved require course.addition.is_traced_by(course.stages, alloy.phases)
+
+  addition = course.addition
+  ranges = brittleness.ranges(proof_only(addition), alloy.phases, course.stages)
+  var sections: List<Text> = [
+    report.stages_of_addition(alloy, course),
+    report.free_ranges(alloy.measure.ranges(addition, ranges), alloy.elements[addition.element]),
+  ]
+
+  if decimals is some(places) {
+    limits = specification.limits(alloy, addition, ranges, places)
+    sections.push(report.free_limits(alloy, addition, limits, places))
+  }
+
+  sections
 }
 
 fn complain(exit: Exit, message: Str) -> u8 {

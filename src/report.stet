@@ -1,5 +1,5 @@
 // Puts the answers into words. Each public function returns one section, with no final newline.
-import ./addition { Addition, Stage, changes_at }
+import ./addition { Addition, Course, Stage, changes_at }
 import ./alloy { Alloy }
 import ./brittleness { Interval, Ranges }
 import ./measure { Measure }
@@ -62,7 +62,8 @@ pub fn verdicts(alloy: Alloy) -> Text {
   lines.join("\n")
 }
 
-pub fn stages_of_addition(alloy: Alloy, addition: Addition, stages: [Stage]) -> Text {
+pub fn stages_of_addition(alloy: Alloy, course: Course) -> Text {
+  Course { addition, stages } = course
   phases = alloy.phases
   element = alloy.elements[addition.element]
   var lines: List<Text> = ["Adding {element}, while the other elements keep their ratio:"]

@@ -9,6 +9,7 @@ import ./measure { Measure }
 import ./phase_table { PhaseTable }
 import ./specification { Decimals }
 import ./table_rows { BadTable }
+import ./weighing { Melt }
 import ./weight { Masses }
 
 const max_elements = 4  // This limit comes from the spec.
@@ -48,7 +49,7 @@ pub data Request {
   addition: Addition?,
   decimals: Decimals?,
   wants_verdicts: Bool,
-  melt: Fraction?,
+  melt: Melt?,
 }
 
 pub data BadArgument { problem: Text }
@@ -56,7 +57,7 @@ pub data BadFile { name: Text, reason: BadTable }
 
 // The order of these steps decides which complaint comes first.
 pub fn Request.of(options: Options) -> Request {
-  melt = read_melt(options)
+  melt_weight = read_melt_weight(options)
   decimals = read_decimals(options)
   table = read_table(options.table, phase_table.parse)
   known_masses = options.by_weight.map(file => read_table(file, mass_table.parse))
@@ -67,9 +68,11 @@ pub fn Request.of(options: Options) -> Request {
   }
 
   system = table.restricted_to(amounts.keys())
-  measure: Measure = match known_masses {
-    some(known) => :weight(find_masses(known, system.elements))
-    none => :atoms
+  var measure = Measure.atoms, melt: Melt? = none
+  if known_masses is some(known) {
+    masses = find_masses(known, system.elements)
+    measure = :weight(masses)
+    melt = melt_weight.map(weight => Melt { weight, masses })
   }
 
   atoms = measure.atoms_for(fraction.clear_denominators(amounts.values()))
@@ -82,7 +85,7 @@ pub fn Request.of(options: Options) -> Request {
   Request { whole_table: table, alloy, addition, decimals, wants_verdicts: options.stability, melt }
 }
 
-fn read_melt(options: Options) -> Fraction? {
+fn read_melt_weight(options: Options) -> Fraction? {
   weight = try options.melt
   if options.by_weight is none { fail BadArgument { problem: "--melt needs --by-weight" } }
   fraction.parse_positive(weight)

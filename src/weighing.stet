@@ -1,12 +1,14 @@
 // What to weigh out for a melt, and what to add to it to reach each point of an addition.
 import big { Integer }
-import ./addition { Addition, Stage }
-import ./alloy { Alloy }
+import ./addition { Course }
 import ./fraction { Fraction }
 import ./recipe { item, values }
 import ./weight { Masses }
 
 part proofs/weighing
+
+// The starting alloy's whole weight, with the masses that it takes to weigh that out.
+pub data Melt { weight: Fraction, masses: Masses }
 
 // `weights` has one for each of the alloy's elements.
 pub data Weighing { melt: Fraction, weights: List<Fraction>, top_ups: List<TopUp> }
@@ -53,26 +55,26 @@ pub spec fn TopUp.is_exact(self, weights: [Fraction]) -> Bool {
   }
 }
 
-// `stages` are those of the alloy's addition, if it has one.
-pub fn plan(melt: Fraction, alloy: Alloy, added: Addition?, stages: [Stage]) -> Weighing {
-  claim alloy.measure is :weight(given) and make_melt(result.weights, melt, given, alloy.atoms)
+// There are top-ups only if an element is added.
+pub fn plan(melt: Melt, atoms: [Integer], course: Course?) -> Weighing {
+  claim make_melt(result.weights, melt.weight, melt.masses, atoms)
   claim every top_up in result.top_ups { top_up.is_exact(result.weights) }
 
-  :weight(masses) = alloy.measure else panic("a melt's alloy is given by weight")
-  weights = starting_weights(melt, masses, alloy.atoms)
-  addition = added else return Weighing { melt, weights, top_ups: [] }
+  weights = starting_weights(melt.weight, melt.masses, atoms)
+  some(Course { addition, stages }) = course
+    else return Weighing { melt: melt.weight, weights, top_ups: [] }
 
   var top_ups = List<TopUp>()
   for stage in stages[1..stages.size - 1] {
     if not stage.is_point() { continue }
-    share = masses.added_share(addition, stage.from)
-    weight = weight_to_add(melt, weights[addition.element], share)
+    share = melt.masses.added_share(addition, stage.from)
+    weight = weight_to_add(melt.weight, weights[addition.element], share)
     top_up = TopUp { element: addition.element, share, weight }
-    proof top_up_is_exact(top_up, weights, melt, masses, alloy.atoms)
+    proof top_up_is_exact(top_up, weights, melt.weight, melt.masses, atoms)
     top_ups.push(top_up)
   }
 
-  Weighing { melt, weights, top_ups }
+  Weighing { melt: melt.weight, weights, top_ups }
 }
 
 fn starting_weights(melt: Fraction, masses: Masses, atoms: [Integer]) -> List<Fraction> {
