@@ -27,6 +27,7 @@ fn work_out(asked: Request) -> Answer {
     report.heading(alloy, asked.whole_table),
     report.lowest_mixtures(alloy, mixtures),
   ]
+
   course = asked.addition?.follow(alloy.phases)
   if course is some(followed) {
     sections.append(addition_sections(alloy, followed, asked.decimals))
