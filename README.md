@@ -1,14 +1,80 @@
 # settle
 
-Finds which phases a metal mixture separates into, in exact proportions, from your table of
-compositions and energies. It can follow the addition of one element, solve for every point where a
-phase appears or vanishes, and give the ranges that are free of brittle phases. It works by atoms
-or by weight, and can give limits for a specification and say what to weigh out.
+This command finds which phases a metal mixture separates into, in exact proportions, from your table of
+compositions and energies. Its main job is to follow the addition of one element, solve for every point
+where a phase appears or vanishes, and give the ranges that are free of brittle phases.
 
-Build it with `stet build -o tmp/settle`.
+Build it in this folder with `stet build -o tmp/settle`. Then add titanium to an alloy of iron and nickel:
+
+    $ tmp/settle examples/springs.csv Fe=60 Ni=40 --add Ti
+    Alloy: Fe 60%, Ni 40%, Ti 0%. All proportions are by atoms.
+    Left out: 3 phases with Cr.
+
+    Lowest energy: -0.056 per atom
+      Fe 20% + FeNi 80%
+
+    Adding Ti, while the other elements keep their ratio:
+      At Ti 0%: start, Ni3Ti appears
+          Fe 20% + FeNi 80%
+      Then
+          Fe + FeNi + Ni3Ti
+      At Ti 2/17 (~11.76%): FeNi vanishes, Fe2Ti [brittle] appears
+          Fe 9/17 (~52.94%) + Ni3Ti 8/17 (~47.06%)
+      Then
+          Fe + Ni3Ti + Fe2Ti [brittle]
+      At Ti 13/43 (~30.23%): Fe vanishes, NiTi appears
+          Ni3Ti 16/43 (~37.21%) + Fe2Ti [brittle] 27/43 (~62.79%)
+      Then
+          Ni3Ti + NiTi + Fe2Ti [brittle]
+      At Ti 7/17 (~41.18%): Ni3Ti vanishes, Ti appears
+          NiTi 8/17 (~47.06%) + Fe2Ti [brittle] 9/17 (~52.94%)
+      Then
+          Ti + NiTi + Fe2Ti [brittle]
+      At Ti 100%: NiTi vanishes, Fe2Ti [brittle] vanishes, end
+          Ti 100%
+
+    Free of brittle phases:
+      0% <= Ti <= 2/17 (~11.76%)
+      Ti = 100% exactly
+
+So this alloy can take up to 2/17 titanium before brittle Fe2Ti forms, though the example's energies are only
+illustrative. Between two points, the proportions change linearly.
+
+## Running it
+Give your table, and then an alloy of up to four elements, in parts **by atoms, unless you add `--by-weight`**.
+One element can be the balance, as in `Ni=42 Fe=bal Cr=5.3`. The other amounts are then percentages,
+and it gets what's left of 100. That only sets the starting alloy, so an addition dilutes it like the rest.
+
+`--add` raises one element's share to 100%. Its points and ranges hold only while the other elements keep
+exactly their ratio. They begin at your starting share, and say nothing of lower ones.
+
+**A free range doesn't say how near a brittle phase is to forming.** One whose energy is too high by just
+1e-17 counts as not forming, with no warning.
+
+Mixtures that tie exactly are all listed, in the order of your table, and any blend of them ties too.
+
+`--stability` adds a verdict on each phase.
+
+    $ tmp/settle examples/springs.csv Fe=60 Ni=40 --stability
+    Alloy: Fe 60%, Ni 40%. All proportions are by atoms.
+    Left out: 7 phases with Cr or Ti.
+
+    Lowest energy: -0.056 per atom
+      Fe 20% + FeNi 80%
+
+    Each phase, at its own composition:
+      Fe: stable
+      Ni: stable
+      FeNi: stable
+      FeNi3: stable
+      Fe3Ni: unstable, 0.015 per atom above
+          Fe 50% + FeNi 50%
+
+The command exits with 1 if no mixture has the starting alloy's composition, 2 for a bad table or argument,
+and 3 if the output couldn't be written.
 
 ## The table
-It's a CSV file like [examples/springs.csv](examples/springs.csv), whose numbers are only illustrative:
+The table is a CSV file like [examples/springs.csv](examples/springs.csv), whose numbers are only illustrative:
 
     phase,energy_per_atom,brittle,Fe,Ni,Cr,Ti
     Fe,0,no,1,,,
@@ -31,61 +97,6 @@ It's a CSV file like [examples/springs.csv](examples/springs.csv), whose numbers
 - **A file that's cut short is accepted if what's left is valid.** That goes for the masses too. A missing
   row can hide a brittle phase, and a mass that has lost its last digits moves the limits.
 - Write numbers as `-0.09`, `1.5e-3` or `2/3`. They're taken exactly, so `0.333` isn't `1/3`.
-
-## Running it
-Give an alloy of up to four elements, in parts **by atoms, unless you add `--by-weight`**.
-`--stability` adds a verdict on each phase.
-
-    $ tmp/settle examples/springs.csv Fe=60 Ni=40 --stability
-    Alloy: Fe 60%, Ni 40%. All proportions are by atoms.
-    Left out: 7 phases with Cr or Ti.
-
-    Lowest energy: -0.056 per atom
-      Fe 20% + FeNi 80%
-
-    Each phase, at its own composition:
-      Fe: stable
-      Ni: stable
-      FeNi: stable
-      FeNi3: stable
-      Fe3Ni: unstable, 0.015 per atom above
-          Fe 50% + FeNi 50%
-
-`--add` raises one element's share to 100%. Between two points, the proportions change linearly.
-
-    $ tmp/settle examples/springs.csv Fe=60 Ni=40 --add Ti
-    ...
-    Adding Ti, while the other elements keep their ratio:
-      At Ti 0%: start, Ni3Ti appears
-          Fe 20% + FeNi 80%
-      Then
-          Fe + FeNi + Ni3Ti
-      At Ti 2/17 (~11.76%): FeNi vanishes, Fe2Ti [brittle] appears
-          Fe 9/17 (~52.94%) + Ni3Ti 8/17 (~47.06%)
-    ...
-    Free of brittle phases:
-      0% <= Ti <= 2/17 (~11.76%)
-      Ti = 100% exactly
-
-**A free range doesn't say how near a brittle phase is to forming.** One whose energy is too high by just
-1e-17 counts as not forming, with no warning.
-
-Mixtures that tie exactly are all listed, in the order of your table, and any blend of them ties too.
-
-One element can be the balance, as in `Ni=42 Fe=bal Cr=5.3`. The other amounts are then percentages,
-and it gets what's left of 100. That only sets the starting alloy, so an addition dilutes it like the rest.
-
-It exits with 1 if no mixture has the starting alloy's composition, 2 for a bad table or argument,
-and 3 if the output couldn't be written.
-
-A table of 2,000 phases takes about 20 seconds with both options. Ties cost far more, since each is
-listed: if dozens of four-element phases all have the same energy, the report can take minutes and
-a gigabyte of memory or more. A thousand such phases can take half a minute for just a thousand ties.
-
-On any table, a tie is searched as if the pure elements' rows came first, so their place makes no
-difference to the time. The order of the other rows still can. The known case is a large tie whose outermost
-phases are compounds, because the pure elements are missing or higher in energy. With two series of 50 phases,
-that took 25 times as long with those compounds last, so put them first.
 
 ## Working by weight
 `--by-weight` takes a CSV file of atomic masses, like [examples/masses.csv](examples/masses.csv). It has
@@ -115,6 +126,9 @@ to add is counted from the starting melt,** and not from the line before.
       To reach Ti 6373634651/17299336601 (~36.84%), add 31868173255/218514039 (~145.84)
 
 A number with `~` is rounded to the nearest, so it can lie just outside a free range, as 9.808% does here.
+**Weighing out a rounded weight to add can form a brittle phase.** For a melt of 200, the free range ends at
+`add 3829360/176079 (~21.75)`, and adding 21.75 forms about 0.003% of Fe2Ti. Round such a weight down
+yourself, since `--decimals` gives no weights.
 
 ## Limits for a specification
 With `--add`, `--decimals N` also gives the free ranges as plain limits that you can copy. N is one digit
@@ -143,77 +157,61 @@ ratio.
 - A limit can be just below your starting share, if the alloy is free there too. To find that out, the
   addition is followed again from that limit, which can double the time.
 
+## How long it takes
+A table of 2,000 phases takes about 20 seconds with `--add` and `--stability`. These cases are far slower.
+- **`--add` is slow on a finely stepped solid solution.** With two elements, it took 7 seconds in steps of
+  0.1%, and 10 minutes in steps of 0.01%. With four in steps of 1%, it hadn't finished after 15 minutes.
+- **Large ties are slow,** since each mixture is listed. If dozens of four-element phases all have the same
+  energy, the report can take minutes and a gigabyte of memory or more. A thousand such phases can take half
+  a minute for just a thousand ties. Coarsely rounded energies can make such a tie.
+- **The order of the rows can slow a tie,** though the place of the pure elements doesn't. The known case is
+  a large tie whose outermost phases are compounds, because the pure elements are missing or higher in
+  energy. With two series of 50 phases, that took 25 times as long with those compounds last, so put them first.
+
 ## How far to trust it
-The proofs cover the calculation, and assume that the arithmetic of Stet's `big` library is right. Reading
-your input and writing the report are only tested, with two exceptions. It's proved that each column that's
-read as an element has passed the check for a symbol's form, though that check itself is only tested. And a
-phase's name has a type that can't begin with `#`, which is checked as each row is read.
+The proofs cover the calculation, and assume that the arithmetic of Stet's `big` library is right.
 
-Whatever is said below of an addition holds only while the other elements keep exactly their ratio. Its
-points and ranges begin at your starting share, and say nothing of lower ones.
+**These are checked on every run, by checks that are proved sufficient.** If one failed, the program would
+stop without printing a report.
+- Each mixture holds exactly the alloy's amount of each element, with no negative amount of a phase, and no
+  mixture has a lower energy. If it finds no mixture, there's none.
+- An addition runs from your alloy to the pure element, with no gap and no point missed. Throughout a range,
+  each listed set of phases can form. Whatever forms has all of one set, and no phase that's in none.
 
-**Checked on every run, by a check that's proved sufficient.** If a check failed, the program would
-stop without printing a report. That it always finishes, and that the checks always pass, is only
-tested.
-- Each mixture holds exactly the alloy's amount of each element, and no negative amount of a phase.
-- No mixture of the phases has a lower energy.
-- If it finds no mixture, there's none.
-- An addition's points and ranges run from the starting alloy to the pure element, with no gap.
-- No point is missed. At every share in a range, the alloy can settle into each set of phases that's
-  listed. Whatever it settles into has all of one of those sets, and no phase that's in none of them.
-  If a range has no mixture, then no share in it has one.
+**These are proved of every run that passes those checks.**
+- Every tie is found, apart from blends of other ties.
+- A phase is called unstable only with a lower mixture of its composition, and stable only if there's none.
+  What it's said to tie with has another phase, and exactly its composition and energy.
+- A phase is said to appear or vanish just where it starts or stops being able to form.
+- The free ranges hold just the shares where something forms and nothing brittle can. The uncertain ones
+  hold just those where the alloy can settle both with a brittle phase and without one.
+- Converting your amounts to atoms, and mixtures, points and ranges to weights, keeps their compositions
+  exactly. The weights to weigh out make exactly your melt, and each exact weight to add reaches its share.
+- Everything from one limit to the other is free, at exactly the ratio that's worked out for the last line.
+  The lower limit is never above the upper, each is within one last digit of its exact end, and they give
+  up no percentage of the range that has N decimals. Both are the nearest if a free range that was found
+  holds them both.
 
-**Proved, of every run that passes those checks.**
-- Every tie is found, for the alloy, at each point and in each verdict. Any lowest mixture that isn't
-  listed is a blend of others, or in a verdict, the phase itself.
-- A phase is judged unstable only with a mixture of the same composition and a lower energy. If it's
-  judged stable, there's no such mixture, and any that it ties with has exactly its composition and
-  energy, and some of another phase.
-- A phase appears at a point just if it can form there and not in the range before, or in the range
-  after and not there. Vanishing is the reverse.
-- No brittle phase can form at any share in a free range, including an end that belongs to it.
-- From your starting share up, the free ranges hold just the shares where something forms and nothing
-  brittle can. The uncertain ones hold just those where the alloy can settle both with a brittle phase
-  and without one.
+**The rest is only tested,** mostly by comparing whole reports with those of a model that tries every set of
+phases. Its tables have up to 22 rows and six elements, with counts of up to 10 and many ties, by atoms and by
+weight. Larger tables, longer numbers and speed have a few tests of their own. So there's no proof:
+- that the program always finishes, or that its checks always pass.
+- that it reads your files and alloy rightly, works out a balance, gives each element its own mass and leaves
+  out the right phases. It's proved only that each element's column has passed the test of a symbol's form.
+  That no name begins with `#` is checked as each row is read.
+- that it lists no tie twice, no blend and no point where nothing changes, or that its lists are in order.
+- that each line of limits, ratio and weight to add is given just when it should be, that such a weight is
+  above 0, that a limit is the nearest whenever it could be, or that the ratio's numbers are the smallest.
+- that it writes the report rightly. That includes working out proportions by atoms and energies per atom,
+  converting every proportion by weight, and each name, sign and digit. It also includes that `--by-weight`
+  and `--decimals` change nothing else.
 
-**Proved of each conversion between atoms and weights.** An alloy by weight is turned into atoms and
-settled as above, and the answers are then turned into weights.
-- The atoms' weights are exactly in the ratio of your amounts.
-- In its proportions by weight, a mixture's phases together hold exactly the alloy's weight of each
-  element.
-- A point's share by weight is that of the same composition as its share by atoms. A composition is in a
-  free or an uncertain range by weight just if it is by atoms.
-- The weights to weigh out add up to exactly the melt, and have the alloy's composition. Each weight to
-  add gives the element exactly the share that's beside it.
-
-**Proved of the limits for a specification.**
-- At every share from one limit to the other, by atoms or by weight, something forms and nothing brittle can.
-- At each of those shares, the other elements are in exactly the ratio that's worked out for the last line.
-  Just those that your alloy has get a number above 0.
-- The lower limit is never above the upper one, and each differs from the exact end of its range by at
-  most one in its last digit.
-- A range's limits include every percentage in that range that can be written with N decimals.
-- Both limits are the nearest if the program has found a free range that holds them both. That it looks
-  far enough, and that one limit stays the nearest when only the other has to move, is only tested.
-
-**Only tested.** The whole printed report is compared with that of a model which tries every set of
-phases. The drawn tables have up to 22 rows and six elements, with counts of up to 10, and many ties.
-They're tried by atoms and by weight. Larger tables and longer numbers have a few fixed tests.
-- Reading the table, the masses and the alloy, working out a balance, and leaving out phases with other
-  elements.
-- That each element gets its own mass, that every proportion in a report by weight has been converted,
-  and that the rest of that report is the same as by atoms.
-- That there's a weight to add for just the points between the start and the end, and that it's above 0.
-- That no line of limits is missing or out of order, and that `--decimals` changes nothing else in the
-  report.
-- That the ratio's numbers are the smallest, that each is beside its own element, and when its line is given.
-- That no tie is listed twice, that no blend is listed, and that the order is the table's.
-- That the place of the pure elements doesn't slow a tie, by timing drawn tables of tied series.
-- That something changes at each point between the start and the end.
-- Turning the checked amounts into proportions by atoms and energies per atom, and all of the wording:
-  the name beside each proportion, `<` or `<=`, and the digits of each number, including a limit or one
-  with `~`.
-
-The words that the claims use are defined in [src/recipe.stet](src/recipe.stet),
-[src/ties.stet](src/ties.stet), [src/weight.stet](src/weight.stet), [src/weighing.stet](src/weighing.stet)
-and [src/specification.stet](src/specification.stet), and `stet prove --list-claims` lists the claims.
+## Working on it
+[NOTES.md](NOTES.md) has the rules that a change must keep. Check one with `stet prove --thorough`, and then
+`stet test --thorough --scripts`.
+- [src/main.stet](src/main.stet) shows the whole calculation, from the request to the report.
+- `stet prove --list-claims -v` lists the claims. Begin with `settles_into` in
+  [src/equilibrium.stet](src/equilibrium.stet), whose words are defined in [src/recipe.stet](src/recipe.stet)
+  and [src/ties.stet](src/ties.stet). The longer proofs are in src/proofs/.
+- Each module's tests are beside it. Those in src/command/ run the whole command, and the scripts in test/
+  run the built program. The slow model is in src/model.tests and src/model_report.tests.
