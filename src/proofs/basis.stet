@@ -324,7 +324,6 @@ pub proof fn parts_add_up(
 
   unsorted = basis.parts_before(basis.slots.size, amounts)
   parts_match_slots(basis, phases, amounts, basis.slots.size)
-  prove every phase in 0..phases.size { units_in(parts, phase) == units_in(unsorted, phase) }
 
   prove every element in 0..atoms.size {
     sum_product(made.units, contents(phases, element))

@@ -42,14 +42,6 @@ proof fn mixtures_show_brittleness(phases: [Phase], mixtures: [Mixture], alloy: 
       can_be_ductile(phases, alloy)
     }
   }
-
-  prove every lowest: Recipe {
-    if lowest.is_lowest(phases, alloy) {
-      any mixture in mixtures {
-        has_brittle_phase(phases, recipe_of(phases, mixture)) == has_brittle_phase(phases, lowest)
-      }
-    }
-  }
 }
 
 proof fn stage_shows_brittleness(

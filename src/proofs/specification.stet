@@ -73,6 +73,6 @@ proof fn counts_agree(
   } by {
     // Both numbers are their amounts times unit / whole.
     fraction.ratios_agree(shares[one], x, unit.value(), a, whole)
-    fraction.ratios_agree(shares[other], y, unit.value(), b, whole)
+    fraction.ratios_agree(shares[other], y, unit.value(), b, whole)  // It has the same unit.
   }
 }

@@ -365,12 +365,7 @@ proof fn some_mixture_has(
     cheapest_stays_cheapest(phases, mixtures, alloy, costs, best, moved, lowest, other_alloy)
 
     // It costs no more than the recipe, whose cost is negative.
-    prove sum_product(moved.units, costs) < 0 by {
-      mul_monotonic(sum_product(lowest.units, costs), -1, moved.batches)
-      if sum_product(moved.units, costs) >= 0 {
-        mul_nonnegative(sum_product(moved.units, costs), lowest.batches)
-      }
-    }
+    prove sum_product(moved.units, costs) < 0
 
     if not moved.has(phase) { recipe.total_is_zero(moved.units, costs) }
   }

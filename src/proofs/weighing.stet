@@ -23,6 +23,8 @@ proof fn shares_make_melt(
     } by {
       own = masses.weight_of(at, values(atoms))
       fraction.ratios_multiply(weights[at], shares[at], own, whole, melt, top, bottom)
+
+      // The scale shows that same weight.
       fraction.ratios_agree(weights[at], held, reading.unit, own * top, whole * bottom)
     }
 
@@ -105,6 +107,8 @@ proof fn quotient_closes_gap(
     (goal, unit) = (top * pot.whole, bottom * pot.unit)
     fraction.ratios_compare(held, pot.held, pot.unit, melt, pot.whole, pot.unit)
     fraction.ratios_multiply(wanted, share, top, bottom, melt, pot.whole, pot.unit)
+
+    // The shortfall is what's wanted, less what's held, and it's then divided by the others' share.
     fraction.ratios_subtract(shortfall, wanted, goal, unit, held, pot.held, pot.unit)
     fraction.ratios_divide(
       added,
