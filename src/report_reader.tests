@@ -16,7 +16,7 @@ pub table Section | option: Str {
 pub fn section_in(report: Str, arguments: Str, wanted: Section) -> Text {
   asked_for = Section.all.filter(each => arguments.contains(each.option))
   at = asked_for.find(wanted) else panic("the arguments ask for the section")
-  report.trim_end().split_text("\n\n").get(at) else "no such section"
+  report.trim_end().split_text("\n\n").get(at) else panic("the report has the section")
 }
 
 // Returns the drawn phases that a part of a report names.
