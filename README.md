@@ -52,6 +52,7 @@ exactly their ratio. They begin at your starting share, and say nothing of lower
 1e-17 counts as not forming, with no warning.
 
 Mixtures that tie exactly are all listed, in the order of your table, and any blend of them ties too.
+A range where a brittle mixture ties with one that isn't brittle is called uncertain, and not free.
 
 `--stability` adds a verdict on each phase.
 
@@ -194,17 +195,17 @@ stop without printing a report.
 
 **The rest is only tested,** mostly by comparing whole reports with those of a model that tries every set of
 phases. Its tables have up to 22 rows and six elements, with counts of up to 10 and many ties, by atoms and by
-weight. Larger tables, longer numbers and speed have a few tests of their own. So there's no proof:
-- that the program always finishes, or that its checks always pass.
-- that it reads your files and alloy rightly, works out a balance, gives each element its own mass and leaves
-  out the right phases. It's proved only that each element's column has passed the test of a symbol's form.
-  That no name begins with `#` is checked as each row is read.
-- that it lists no tie twice, no blend and no point where nothing changes, or that its lists are in order.
-- that each line of limits, ratio and weight to add is given just when it should be, that such a weight is
-  above 0, that a limit is the nearest whenever it could be, or that the ratio's numbers are the smallest.
-- that it writes the report rightly. That includes working out proportions by atoms and energies per atom,
-  converting every proportion by weight, and each name, sign and digit. It also includes that `--by-weight`
-  and `--decimals` change nothing else.
+weight. Larger tables, longer numbers and speed have a few tests of their own.
+- The program finishes, and its checks pass.
+- It reads your files and alloy rightly, works out a balance, gives each element its own mass and leaves out
+  the right phases. Of that, it's proved only that each element's column has passed the test of a symbol's
+  form, and not that the test is right. That no name begins with `#` is checked as each row is read.
+- It lists no tie twice, no blend and no point where nothing changes, and its lists are in order.
+- It gives each line of limits, ratio and weight to add just when it should, and such a weight is above 0.
+  A limit is the nearest whenever it can be, and the ratio's numbers are the smallest.
+- It writes the report rightly. That includes working out proportions by atoms and energies per atom,
+  converting every proportion by weight, and each name, sign and digit. `--by-weight` and `--decimals`
+  change nothing else in it.
 
 ## Working on it
 [NOTES.md](NOTES.md) has the rules that a change must keep. Check one with `stet prove --thorough`, and then
