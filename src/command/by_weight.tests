@@ -186,10 +186,8 @@ test "a fifth element has its limits and its weight to add" with scenarios {
         """,
     )
     write_file("m.csv", "element,mass\nA,1\nB,2\nC,3\nD,4\nE,2\n")
-    expect run_command(
-      "t.csv A=10 B=20 C=bal D=40 --add E --by-weight m.csv --melt 20 --decimals 1"
-    )
-      == printed("""
+    arguments = "t.csv A=10 B=20 C=bal D=40 --add E --by-weight m.csv --melt 20 --decimals 1"
+    expect run_command(arguments) == printed("""
         Alloy: A 10%, B 20%, C 30%, D 40%, E 0%. All proportions are by weight.
         By atoms: A 25%, B 25%, C 25%, D 25%, E 0%.
 
